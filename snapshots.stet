@@ -2,3 +2,9 @@
 // markers.
 
 pub module
+
+import ./src/topology
+
+pub type Channel = topology.Channel
+pub type Topology = topology.Topology
+pub type TopologyError = topology.TopologyError

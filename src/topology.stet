@@ -1,0 +1,83 @@
+// The processes of a system, and the channels between them.
+
+// A one-way, ordered channel. The label tells apart several that join the same two processes.
+pub data Channel { from: Text, to: Text, label: Text = "" }
+
+Channel is Shown {
+  fn text(self) -> Text {
+    if @label.is_empty() { "{@from} -> {@to}" } else { "{@from} -> {@to} ({@label})" }
+  }
+}
+
+pub type TopologyError =
+  | no_processes
+  | repeated_process(Text)
+  | repeated_channel(Channel)
+  | unknown_process(Text)
+
+TopologyError is Shown {
+  fn text(self) -> Text {
+    match self {
+      :no_processes => "a system needs at least one process"
+      :repeated_process(name) => "the process {name} is listed twice"
+      :repeated_channel(channel) => "the channel {channel} is listed twice"
+      :unknown_process(name) => "there's no process named {name}"
+    }
+  }
+}
+
+// Every node of a system, and its collector, has to be given the same topology.
+pub type Topology { pub readonly processes: Set<Text>, pub readonly channels: Set<Channel> }
+  claim not @processes.is_empty()
+  claim every channel in @channels { @processes.has(channel.from) and @processes.has(channel.to) }
+
+Topology is Equal
+
+pub fn Topology.new(processes: [Str], channels: [Channel]) -> Topology fails TopologyError {
+  var names = Set<Text>(), links = Set<Channel>()
+  for name in processes {
+    if not names.add(name) { fail :repeated_process(name) }
+  }
+
+  if names.is_empty() { fail :no_processes }
+  for channel in channels {
+    if not names.has(channel.from) { fail :unknown_process(channel.from) }
+    if not names.has(channel.to) { fail :unknown_process(channel.to) }
+    if not links.add(channel) { fail :repeated_channel(channel) }
+  }
+
+  Topology { processes: names, channels: links }
+}
+
+// A system with a channel from each process to every other.
+pub fn Topology.mesh(processes: [Str]) -> Topology fails TopologyError {
+  var channels = List<Channel>()
+  for from in processes {
+    for to in processes {
+      if from != to { channels.push(Channel { from, to }) }
+    }
+  }
+
+  Topology.new(processes, channels)
+}
+
+// Lists the processes that no marker would reach if only these ones started a snapshot. The
+// snapshot can complete only if there are none.
+pub fn Topology.unreached_from(self, starters: [Str]) -> List<Text> fails TopologyError {
+  var neighbors = Map<Text, List<Text>>(), unreached = copy @processes, to_visit = List<Text>()
+  for channel in @channels { neighbors.get_or_insert(channel.from, []).push(channel.to) }
+  for name in starters {
+    if not @processes.has(name) { fail :unknown_process(name) }
+    if unreached.swap_remove(name) { to_visit.push(name) }
+  }
+
+  while to_visit.pop() is some(name) {
+    decreases to_visit.size + unreached.size
+
+    for neighbor in neighbors.get(name) else continue {
+      if unreached.swap_remove(neighbor) { to_visit.push(neighbor) }
+    }
+  }
+
+  @processes.keys().filter(name => unreached.has(name))
+}
