@@ -15,6 +15,11 @@ pub type Run = wire.Run
 pub type Position = wire.Position
 pub type Body<Message> = wire.Body<Message>
 pub type Packet<Message> = wire.Packet<Message>
+pub type SnapshotNumber = wire.SnapshotNumber
+pub type ProcessReport<State> = wire.ProcessReport<State>
+pub type ChannelReport<Message> = wire.ChannelReport<Message>
+pub type Report<State, Message> = wire.Report<State, Message>
+pub type Piece<State, Message> = wire.Piece<State, Message>
 
-pub type Node<Message: Owned + Copy> = node.Node<Message>
+pub type Node<State: Owned, Message: Owned + Copy> = node.Node<State, Message>
 pub type ChannelError = node.ChannelError

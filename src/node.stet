@@ -1,6 +1,7 @@
 // Wraps the channels of one process. It does no input or output, and never waits.
+import ./inlet { Inlet }
 import ./topology { Channel, Topology, TopologyError }
-import ./wire { Packet, Position, Run }
+import ./wire { ChannelReport, Packet, Piece, Position, ProcessReport, Run, SnapshotNumber }
 
 // Why a node refused to send or receive. It's left as it was.
 pub type ChannelError =
@@ -21,56 +22,93 @@ ChannelError is Shown {
 }
 
 // It's unique because a copy would give out the same positions again.
-pub unique type Node<Message: Owned + Copy> {
+pub unique type Node<State: Owned, Message: Owned + Copy> {
   pub readonly name: Text,
   pub readonly run: Run,
+  // The number of the last snapshot for which the state was recorded. Each outgoing channel has
+  // been sent that many markers.
+  pub readonly recorded: Size = 0,
   sent: Map<Channel, Size>,
-  expected: Map<Channel, Position>,
+  inlets: Map<Channel, Inlet<Message>>,
   packets: List<Packet<Message>> = [],
+  pieces: List<Piece<State, Message>> = [],
 }
 
-pub fn Node.new(topology: Topology, name: Str, run: Run) -> Node<Message> fails TopologyError {
+pub fn Node.new(topology: Topology, name: Str, run: Run) -> Node<State, Message>
+    fails TopologyError {
   if not topology.processes.has(name) { fail :unknown_process(name) }
 
-  var sent = Map<Channel, Size>(), expected = Map<Channel, Position>()
+  var sent = Map<Channel, Size>(), inlets = Map<Channel, Inlet<Message>>()
   for channel in topology.channels {
     if channel.from == name { sent[channel] = 0 }
-    if channel.to == name { expected[channel] = Position {} }
+    if channel.to == name { inlets[channel] = Inlet.new() }
   }
 
-  Node { name, run, sent, expected }
+  Node { name, run, sent, inlets }
 }
 
 // Queues a message for take_packets.
 pub fn Node.send(edit self, channel: Channel, take message: Message) fails ChannelError {
   edit count = @sent.get(channel) else fail :unknown_channel(channel)
-  position = Position { messages: count }
+  position = Position { messages: count, markers: @recorded }
   @packets.push(Packet { run: @run, channel, position, body: :message(message) })
   count += 1
 }
 
-// Returns the packet's message, or none if it's a marker.
-pub fn Node.receive(edit self, take packet: Packet<Message>) -> Message? fails ChannelError {
+// Returns the packet's message, or none if it's a marker. A snapshot's first marker calls
+// local_state, whose answer has to reflect every message that this node has sent or returned, and
+// no others. If that fails, nothing has changed, and the packet can be given again.
+pub fn Node.receive<State: Owned, Message: Owned + Copy, E>(
+  edit self,
+  take packet: Packet<Message>,
+  local_state: fn() -> State fails E,
+) -> Message? fails ChannelError | E {
   Packet { run, channel, position, body } = take packet
-  if run != @run { fail :wrong_run(run) }
-  edit expected = @expected.get(channel) else fail :unknown_channel(channel)
-  check_turn(channel, position, expected)
+  if run != @run { fail ChannelError.wrong_run(run) }
+  edit inlet = @inlets.get(channel) else fail ChannelError.unknown_channel(channel)
+  check_turn(channel, position, inlet.next)
 
   match take body {
     :message(message) => {
-      expected.messages += 1
+      inlet.accept_message(message)
       message
     }
     :marker => {
-      expected.markers += 1
+      number = position.markers + 1
+      if number > @recorded { @start_snapshot(local_state()) }
+      report = ChannelReport { channel, in_flight: @inlets[channel].accept_marker() }
+      @pieces.push(Piece { run, number, report: :channel(report) })
       none
     }
   }
 }
 
+// Records the state for the next snapshot, queues its markers, and returns its number. Processes
+// that start the same number before its markers reach them all take part in one snapshot.
+pub fn Node.start_snapshot(edit self, take state: State) -> ignorable SnapshotNumber {
+  for channel, count in @sent {
+    position = Position { messages: count, markers: @recorded }
+    @packets.push(Packet { run: @run, channel, position, body: :marker })
+  }
+
+  var received = Map<Channel, Size>()
+  for channel, edit inlet in @inlets {
+    received[channel] = inlet.next.messages
+    inlet.start_recording()
+  }
+
+  @recorded += 1
+  report = ProcessReport { name: @name, state, sent: @sent, received }
+  @pieces.push(Piece { run: @run, number: @recorded, report: :process(report) })
+  @recorded
+}
+
 // Removes the packets that are waiting to go out. Carry each to the process packet.channel.to, and
 // keep those of each channel in this order.
 pub fn Node.take_packets(edit self) -> List<Packet<Message>> { replace(edit @packets, []) }
+
+// Removes the pieces that are waiting to go to the collector.
+pub fn Node.take_pieces(edit self) -> List<Piece<State, Message>> { replace(edit @pieces, []) }
 
 fn check_turn(channel: Channel, position: Position, expected: Position) fails ChannelError {
   if position.messages > expected.messages or position.markers > expected.markers {

@@ -1,13 +1,17 @@
 const ab = Channel { from: "a", to: "b" }
 const ba = Channel { from: "b", to: "a" }
 
-fn node(name: Str, run: Run = 1) -> Node<Text> { Node.new(Topology.mesh(["a", "b"]), name, run) }
+fn node(name: Str, run: Run = 1) -> Node<Int, Text> {
+  Node.new(Topology.mesh(["a", "b"]), name, run)
+}
+
+fn not_asked() -> Int { panic("the state was asked for when no snapshot needed it") }
 
 test "messages pass through in order" {
   var a = node("a"), b = node("b")
   a.send(ab, "one")
   a.send(ab, "two")
-  expect a.take_packets().filter_map(packet => b.receive(packet)) == ["one", "two"]
+  expect a.take_packets().filter_map(packet => b.receive(packet, not_asked)) == ["one", "two"]
   expect a.take_packets().is_empty()
 }
 
@@ -18,7 +22,7 @@ test "a node only uses its own ends of its own channels" {
   expect a.send(Channel { ..ab, label: "other" }, "hello") fails :unknown_channel(_)
   a.send(ab, "hello")
   packets = a.take_packets()
-  expect a.receive(packets[0]) fails :unknown_channel(ab)
+  expect a.receive(packets[0], not_asked) fails :unknown_channel(ab)
 }
 
 test "a packet that's out of turn is refused, and the channel carries on" {
@@ -26,15 +30,99 @@ test "a packet that's out of turn is refused, and the channel carries on" {
   a.send(ab, "one")
   a.send(ab, "two")
   packets = a.take_packets()
-  expect b.receive(packets[1]) fails :early(ab)
-  expect b.receive(packets[0]) == "one"
-  expect b.receive(packets[0]) fails :repeated(ab)
-  expect b.receive(packets[1]) == "two"
+  expect b.receive(packets[1], not_asked) fails :early(ab)
+  expect b.receive(packets[0], not_asked) == "one"
+  expect b.receive(packets[0], not_asked) fails :repeated(ab)
+  expect b.receive(packets[1], not_asked) == "two"
 }
 
 test "a packet from another run is refused" {
   var a = node("a", run: 1), b = node("b", run: 2)
   a.send(ab, "stale")
   packets = a.take_packets()
-  expect b.receive(packets[0]) fails :wrong_run(1)
+  expect b.receive(packets[0], not_asked) fails :wrong_run(1)
+}
+
+// Carries all that one node has queued to the other, whose state is always 0.
+fn carry(edit from: Node<Int, Text>, edit to: Node<Int, Text>) -> List<Text> {
+  from.take_packets().filter_map(packet => to.receive(packet, () => 0))
+}
+
+fn take_summaries(edit reporter: Node<Int, Text>) -> List<Text> {
+  reporter.take_pieces().map(piece => match piece.report {
+    :process(report) => "{piece.number}: {report.name} is {report.state}"
+    :channel(report) => "{piece.number}: {report.channel} has [{report.in_flight.join(" ")}]"
+  })
+}
+
+test "a channel is recorded from the cut until its marker" {
+  var a = node("a"), b = node("b")
+  b.send(ba, "before")
+  expect carry(edit b, edit a) == ["before"]
+  b.send(ba, "crossing")
+  expect a.start_snapshot(7) == 1
+  expect take_summaries(edit a) == ["1: a is 7"]
+
+  expect carry(edit a, edit b).is_empty()
+  expect take_summaries(edit b) == ["1: b is 0", "1: a -> b has []"]
+
+  b.send(ba, "after")
+  expect carry(edit b, edit a) == ["crossing", "after"]
+  expect take_summaries(edit a) == ["1: b -> a has [crossing]"]
+  expect a.inlets[ba].log.is_empty()
+}
+
+test "a process reports how much it had sent and received" {
+  var a = node("a"), b = node("b")
+  for word in ["one", "two"] { a.send(ab, word) }
+  b.send(ba, "three")
+  _ = carry(edit b, edit a)
+  a.start_snapshot(7)
+  sent = Map.of_pairs([(ab, Size(2))])
+  received = Map.of_pairs([(ba, Size(1))])
+  report = ProcessReport { name: "a", state: 7, sent, received }
+  expect a.take_pieces() == [Piece { run: 1, number: 1, report: :process(report) }]
+}
+
+test "overlapping snapshots each get their own stretch of a channel" {
+  var a = node("a"), b = node("b")
+  a.start_snapshot(1)
+  b.send(ba, "first")
+  _ = carry(edit b, edit a)
+  a.start_snapshot(2)
+  b.send(ba, "both")
+  b.start_snapshot(0)
+  b.send(ba, "second")
+  b.start_snapshot(0)
+  expect carry(edit b, edit a) == ["both", "second"]
+  expect take_summaries(edit a)
+    == ["1: a is 1", "2: a is 2", "1: b -> a has [first both]", "2: b -> a has [both second]"]
+}
+
+test "a message can't overtake a marker, nor a marker a message" {
+  var a = node("a"), b = node("b")
+  a.send(ab, "before")
+  a.start_snapshot(0)
+  a.send(ab, "after")
+  packets = a.take_packets()
+  expect b.receive(packets[1], not_asked) fails :early(ab)
+  expect b.receive(packets[0], not_asked) == "before"
+  expect b.receive(packets[2], not_asked) fails :early(ab)
+  expect b.receive(packets[1], () => 0) is none
+  expect b.receive(packets[1], not_asked) fails :repeated(ab)
+  expect b.receive(packets[2], not_asked) == "after"
+}
+
+data Busy {}
+
+fn busy() -> Int { fail Busy {} }
+
+test "a marker can be given again if the state couldn't be had" {
+  var a = node("a"), b = node("b")
+  a.start_snapshot(0)
+  packets = a.take_packets()
+  expect b.receive(packets[0], busy) fails Busy {}
+  expect b.take_packets().is_empty() and b.take_pieces().is_empty()
+  expect b.receive(packets[0], () => 5) is none
+  expect take_summaries(edit b) == ["1: b is 5", "1: a -> b has []"]
 }

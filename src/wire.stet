@@ -13,3 +13,22 @@ pub type Body<Message> = message(Message) | marker
 // What travels on a channel. It says where it belongs, so that a transport that loses, repeats or
 // reorders it is caught before it can spoil a snapshot.
 pub data Packet<Message> { run: Run, channel: Channel, position: Position, body: Body<Message> }
+
+// The snapshots of a run are numbered from 1. Each channel carries their markers in that order.
+pub type SnapshotNumber = Size where it >= 1
+
+// A process at the cut, with the number of messages that had passed each of its channels' ends.
+pub data ProcessReport<State> {
+  name: Text,
+  state: State,
+  sent: Map<Channel, Size>,
+  received: Map<Channel, Size>,
+}
+
+// The messages that were on a channel at the cut, oldest first.
+pub data ChannelReport<Message> { channel: Channel, in_flight: List<Message> }
+
+pub type Report<State, Message> = process(ProcessReport<State>) | channel(ChannelReport<Message>)
+
+// One part of a snapshot, on its way to the collector. Pieces may travel in any order.
+pub data Piece<State, Message> { run: Run, number: SnapshotNumber, report: Report<State, Message> }
