@@ -3,7 +3,9 @@
 
 pub module
 
+import ./src/collector
 import ./src/node
+import ./src/snapshot
 import ./src/topology
 import ./src/wire
 
@@ -23,3 +25,12 @@ pub type Piece<State, Message> = wire.Piece<State, Message>
 
 pub type Node<State: Owned, Message: Owned + Copy> = node.Node<State, Message>
 pub type ChannelError = node.ChannelError
+
+pub type Collector<State: Owned, Message: Owned> = collector.Collector<State, Message>
+pub type Progress = collector.Progress
+pub type Missing = collector.Missing
+pub type PieceError = collector.PieceError
+
+pub type Snapshot<State: Owned, Message: Owned> = snapshot.Snapshot<State, Message>
+pub type Traffic<Message> = snapshot.Traffic<Message>
+pub type Mismatch = snapshot.Mismatch

@@ -1,0 +1,105 @@
+import ./node { Node }
+import ./snapshot { Traffic }
+
+const ab = Channel { from: "a", to: "b" }
+const ba = Channel { from: "b", to: "a" }
+
+fn pair() -> Topology { Topology.mesh(["a", "b"]) }
+
+// Takes some snapshots, and returns the pieces of each. In every one, a's state is the snapshot's
+// number, b's is 0, and `crossing` is on its way from b to a.
+fn pieces_of(topology: Topology, count: Size, crossing: [Str]) -> List<List<Piece<Int, Text>>> {
+  var a = Node<Int, Text>.new(topology, "a", 1), b = Node<Int, Text>.new(topology, "b", 1)
+  for word in crossing { b.send(ba, word) }
+  for number in 1..=count { a.start_snapshot(number) }
+  for packet in a.take_packets() { _ = b.receive(packet, () => 0) }
+  for packet in b.take_packets() { _ = a.receive(packet, () => 0) }
+  pieces = a.take_pieces() + b.take_pieces()
+  List.filled_by(count, i => pieces.filter(piece => piece.number == i + 1))
+}
+
+// The order is a, b -> a, b, a -> b.
+fn four_pieces(crossing: [Str] = ["x", "y"]) -> List<Piece<Int, Text>> {
+  pieces_of(pair(), 1, crossing)[0]
+}
+
+fn add_all(
+  edit collector: Collector<Int, Text>,
+  pieces: [Piece<Int, Text>],
+) -> List<Snapshot<Int, Text>> {
+  pieces.filter_map(piece => collector.add(piece))
+}
+
+test "whichever piece comes last is reported missing, and then completes the snapshot" {
+  var collector = Collector<Int, Text>.new(pair(), 1), pieces = four_pieces()
+  (at, missing) = each(
+    (0, Missing { processes: ["a"], channels: [] }),
+    (1, Missing { processes: [], channels: [ba] }),
+    (2, Missing { processes: ["b"], channels: [] }),
+    (3, Missing { processes: [], channels: [ab] }),
+  )
+
+  last = pieces.remove(at)
+  expect add_all(edit collector, pieces).is_empty()
+  expect collector.progress(1) == :waiting(missing) and collector.incomplete() == [1]
+
+  snapshot = collector.add(last) else panic("incomplete")
+  expect snapshot.run == 1 and snapshot.number == 1
+  expect snapshot.states.keys() == ["a", "b"] and snapshot.states.values() == [1, 0]
+  expect snapshot.channels[ab] == Traffic { sent: 0, received: 0, in_flight: [] }
+  expect snapshot.channels[ba] == Traffic { sent: 2, received: 0, in_flight: ["x", "y"] }
+  expect collector.progress(1) == :closed and collector.incomplete().is_empty()
+}
+
+test "a snapshot with no pieces is missing everything" {
+  collector = Collector<Int, Text>.new(pair(), 1)
+  expect collector.progress(9) == :waiting(Missing { processes: ["a", "b"], channels: [ab, ba] })
+}
+
+test "a later snapshot can complete first" {
+  var collector = Collector<Int, Text>.new(pair(), 1)
+  pieces = pieces_of(pair(), 3, [])
+  expect add_all(edit collector, pieces[2][1..] + pieces[0][1..]).is_empty()
+  expect add_all(edit collector, pieces[1]).map(snapshot => snapshot.states["a"]) == [2]
+  expect collector.incomplete() == [1, 3]
+}
+
+test "a piece that's repeated doesn't stand in for another, or reopen its snapshot" {
+  var collector = Collector<Int, Text>.new(pair(), 1)
+  pieces = four_pieces()
+  _ = add_all(edit collector, pieces[..3])
+  expect collector.add(pieces[each(0..3)]) fails :repeated
+  expect collector.add(pieces[3]) is not none
+  expect collector.add(pieces[0]) fails :closed(1)
+  expect collector.incomplete().is_empty()
+}
+
+test "a piece from another run or system is refused" {
+  var later = Collector<Int, Text>.new(pair(), 2)
+  expect later.add(four_pieces()[0]) fails :wrong_run(1)
+
+  var other = Collector<Int, Text>.new(Topology(["b"], []), 1)
+  expect other.add(four_pieces()[0]) fails :unknown_process("a")
+  expect other.add(four_pieces()[1]) fails :unknown_channel(ba)
+  expect other.incomplete().is_empty()
+}
+
+test "pieces from two cuts don't make a snapshot" {
+  var collector = Collector<Int, Text>.new(pair(), 1)
+  mixed = four_pieces(["x"])[..2] + four_pieces(["x", "y"])[2..]
+  expect add_all(edit collector, mixed) fails Mismatch { channel: ba }
+  expect collector.progress(1) == :closed
+}
+
+test "a collector that doesn't know of a channel can't leave it out" {
+  var collector = Collector<Int, Text>.new(Topology(["a", "b"], [ab]), 1), pieces = four_pieces()
+  _ = pieces.remove(1)
+  expect add_all(edit collector, pieces) fails Mismatch { channel: ba }
+}
+
+test "a process with no channels is a whole system" {
+  alone = Topology(["a"], [])
+  var a = Node<Int, Text>.new(alone, "a", 1), collector = Collector<Int, Text>.new(alone, 1)
+  a.start_snapshot(5)
+  expect add_all(edit collector, a.take_pieces()).map(snapshot => snapshot.states["a"]) == [5]
+}

@@ -1,0 +1,76 @@
+// A complete, consistent picture of a system, and how one is put together from its reports.
+import ./topology { Channel, Topology }
+import ./wire { ProcessReport, Run, SnapshotNumber }
+
+// A channel at the cut. The counts are of messages since the run began.
+pub data Traffic<Message> { sent: Size, received: Size, in_flight: List<Message> }
+
+pub type Snapshot<State: Owned, Message: Owned> {
+  pub readonly run: Run,
+  pub readonly number: SnapshotNumber,
+  pub readonly topology: Topology,
+  pub readonly states: Map<Text, State>,
+  pub readonly channels: Map<Channel, Traffic<Message>>,
+}
+  // It has every process and channel, and no others.
+  claim every name in @topology.processes { @states.has(name) }
+  claim every name, _ in @states { @topology.processes.has(name) }
+  claim every channel in @topology.channels { @channels.has(channel) }
+  claim every channel, _ in @channels { @topology.channels.has(channel) }
+  // Whatever was sent has either been received or is in flight.
+  claim every _, traffic in @channels { traffic.sent == traffic.received + traffic.in_flight.size }
+
+// The reports that have arrived for one snapshot.
+pub data Reports<State: Owned, Message: Owned> {
+  processes: Map<Text, ProcessReport<State>> = Map(),
+  channels: Map<Channel, List<Message>> = Map(),
+}
+
+// The reports disagree about this channel, so they don't come from one cut. Either a node was given
+// a different topology, or a run's number was used again.
+pub data Mismatch { channel: Channel }
+
+Mismatch is Shown {
+  fn text(self) -> Text {
+    "the pieces of a snapshot disagree about the channel {@channel}"
+  }
+}
+
+// Needs a report from each process and channel. It's a function and not a method so that the
+// package's users, who get the methods, can't make a snapshot of their own.
+pub fn assemble<State: Owned, Message: Owned>(
+  topology: Topology,
+  run: Run,
+  number: SnapshotNumber,
+  take reports: Reports<State, Message>,
+) -> Snapshot<State, Message> fails Mismatch {
+  for _, report in reports.processes { check_channels_known(topology, report) }
+
+  var channels = Map<Channel, Traffic<Message>>()
+  for channel in topology.channels {
+    sent = reports.processes[channel.from].sent.get(channel) else fail Mismatch { channel }
+    received = reports.processes[channel.to].received.get(channel) else fail Mismatch { channel }
+    in_flight = reports.channels.swap_remove(channel) else panic("a channel hasn't reported")
+    if sent != received + in_flight.size { fail Mismatch { channel } }
+    channels[channel] = Traffic { sent, received, in_flight }
+  }
+
+  var states = Map<Text, State>()
+  for name in topology.processes {
+    report = reports.processes.swap_remove(name) else panic("a process hasn't reported")
+    states[name] = take report.state
+  }
+
+  Snapshot { run, number, topology, states, channels }
+}
+
+// If a process has a channel that the topology lacks, the snapshot would leave out its messages.
+fn check_channels_known<State>(topology: Topology, report: ProcessReport<State>) fails Mismatch {
+  for channel, _ in report.sent {
+    if not topology.channels.has(channel) { fail Mismatch { channel } }
+  }
+
+  for channel, _ in report.received {
+    if not topology.channels.has(channel) { fail Mismatch { channel } }
+  }
+}
