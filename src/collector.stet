@@ -26,14 +26,16 @@ PieceError is Shown {
 // What a snapshot is still waiting for, in the topology's order.
 pub data Missing { processes: List<Text>, channels: List<Channel> }
 
-// A snapshot is closed once it has been given out, or found to be a mismatch.
+// A snapshot is closed once it has been given out, abandoned or found to be a mismatch.
 pub type Progress = waiting(Missing) | closed
 
 pub type Collector<State: Owned, Message: Owned> {
   pub readonly topology: Topology,
   pub readonly run: Run,
   open: Map<SnapshotNumber, Reports<State, Message>> = Map(),
-  closed: Set<SnapshotNumber> = Set(),
+  // Snapshots mostly close in order, so only those that closed ahead of an older one are listed.
+  closed_through: Size = 0,
+  closed_ahead: Set<Size> = Set(),
 }
 
 pub fn Collector.new(take topology: Topology, run: Run) -> Collector<State, Message> {
@@ -55,13 +57,14 @@ pub fn Collector.add(edit self, take piece: Piece<State, Message>) -> Snapshot<S
 
   if not has_all(reports, @topology) { return none }
   complete = @open.swap_remove(number) else panic("the snapshot was just added to")
-  @closed.add(number)
+  @closed_ahead.add(number)
+  @compact_closed()
   assemble(@topology, run, number, complete)
 }
 
 // A snapshot of which no piece has arrived is waiting for everything.
 pub fn Collector.progress(self, number: SnapshotNumber) -> Progress {
-  if @closed.has(number) { return :closed }
+  if @is_closed(number) { return :closed }
 
   :waiting(Missing {
     processes: @topology.processes.keys().filter(name => not @has_process(number, name)),
@@ -72,6 +75,27 @@ pub fn Collector.progress(self, number: SnapshotNumber) -> Progress {
 // Lists the snapshots that have some of their pieces but not all, oldest first.
 pub fn Collector.incomplete(self) -> List<SnapshotNumber> { @open.keys().sorted() }
 
+// Gives up on this snapshot and all older ones, and frees their pieces. Those that come later are
+// refused.
+pub fn Collector.abandon_through(edit self, number: SnapshotNumber) {
+  @open.retain((other, _) => other > number)
+  @closed_ahead.retain(other => other > number)
+  @closed_through = max(@closed_through, number)
+  @compact_closed()
+}
+
+fn Collector.is_closed(self, number: Size) -> Bool {
+  number <= @closed_through or @closed_ahead.has(number)
+}
+
+fn Collector.compact_closed(edit self) {
+  while Size.of(@closed_through + 1) is some(next) and @closed_ahead.swap_remove(next) {
+    decreases @closed_ahead.size
+
+    @closed_through = next
+  }
+}
+
 fn Collector.refusal(
   self,
   run: Run,
@@ -79,7 +103,7 @@ fn Collector.refusal(
   report: Report<State, Message>,
 ) -> PieceError? {
   if run != @run { return :wrong_run(run) }
-  if @closed.has(number) { return :closed(number) }
+  if @is_closed(number) { return :closed(number) }
 
   match report {
     :process(ProcessReport { name, .. }) => {

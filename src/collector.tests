@@ -103,3 +103,32 @@ test "a process with no channels is a whole system" {
   a.start_snapshot(5)
   expect add_all(edit collector, a.take_pieces()).map(snapshot => snapshot.states["a"]) == [5]
 }
+
+test "abandoning frees the older snapshots and leaves the newer ones" {
+  var collector = Collector<Int, Text>.new(pair(), 1)
+  pieces = pieces_of(pair(), 4, [])
+  _ = add_all(edit collector, pieces[0][1..] + pieces[2] + pieces[3][1..])
+  collector.abandon_through(2)
+  expect collector.incomplete() == [4] and collector.closed_ahead.is_empty()
+  expect collector.add(pieces[each(0..3)][0]) fails :closed(_)
+
+  collector.abandon_through(1)
+  expect collector.progress(3) == :closed
+  expect collector.add(pieces[3][0])?.number == 4
+}
+
+test "finished snapshots leave nothing behind" {
+  var collector = Collector<Int, Text>.new(pair(), 1)
+  for pieces in reverse pieces_of(pair(), 50, []) {
+    expect add_all(edit collector, pieces).size == 1
+  }
+
+  expect collector.open.is_empty() and collector.closed_ahead.is_empty()
+  expect collector.progress(50) == :closed and collector.progress(51) is :waiting(_)
+}
+
+test "everything can be abandoned at once" {
+  var collector = Collector<Int, Text>.new(pair(), 1)
+  collector.abandon_through(1 << 56)
+  expect collector.progress(1 << 56) == :closed
+}
