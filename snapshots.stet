@@ -25,6 +25,7 @@ pub type Piece<State, Message> = wire.Piece<State, Message>
 
 pub type Node<State: Owned, Message: Owned + Copy> = node.Node<State, Message>
 pub type ChannelError = node.ChannelError
+pub type RunReused = node.RunReused
 
 pub type Collector<State: Owned, Message: Owned> = collector.Collector<State, Message>
 pub type Progress = collector.Progress

@@ -1,5 +1,6 @@
 // Wraps the channels of one process. It does no input or output, and never waits.
 import ./inlet { Inlet }
+import ./snapshot { Snapshot }
 import ./topology { Channel, Topology, TopologyError }
 import ./wire { ChannelReport, Packet, Piece, Position, ProcessReport, Run, SnapshotNumber }
 
@@ -18,6 +19,15 @@ ChannelError is Shown {
       :repeated(channel) => "a packet on {channel} has already been received"
       :early(channel) => "a packet on {channel} arrived before one that was sent earlier"
     }
+  }
+}
+
+// A restore needs a new run, or packets and pieces left over from before it would be accepted.
+pub data RunReused { run: Run }
+
+RunReused is Shown {
+  fn text(self) -> Text {
+    "a snapshot of run {@run} has to be restored under another run"
   }
 }
 
@@ -45,6 +55,23 @@ pub fn Node.new(topology: Topology, name: Str, run: Run) -> Node<State, Message>
   }
 
   Node { name, run, sent, inlets }
+}
+
+// Makes a node for a process that's resuming from snapshot.states[name]. What was in flight on its
+// outgoing channels is already queued, ahead of anything new, so don't send that again.
+pub fn Node.restore(snapshot: Snapshot<State, Message>, name: Str, run: Run) -> Node<State, Message>
+    fails TopologyError | RunReused {
+  if run == snapshot.run { fail RunReused { run } }
+
+  var node = Node<State, Message>.new(snapshot.topology, name, run)
+  for channel, traffic in snapshot.channels {
+    if channel.from != name { continue }
+    for message in traffic.in_flight {
+      node.send(channel, message) catch _ { panic("a node has all of its outgoing channels") }
+    }
+  }
+
+  node
 }
 
 // Queues a message for take_packets.

@@ -20,6 +20,17 @@ pub type Snapshot<State: Owned, Message: Owned> {
   // Whatever was sent has either been received or is in flight.
   claim every _, traffic in @channels { traffic.sent == traffic.received + traffic.in_flight.size }
 
+// Lists the messages that were in flight, which a restored system has to deliver before any others.
+// Those of each channel are in the order that they were sent. Node.restore sends them for you.
+pub fn Snapshot.to_reinject<State: Owned, Message: Owned + Copy>(self) -> List<(Channel, Message)> {
+  var messages = List<(Channel, Message)>()
+  for channel, traffic in @channels {
+    for message in traffic.in_flight { messages.push((channel, message)) }
+  }
+
+  messages
+}
+
 // The reports that have arrived for one snapshot.
 pub data Reports<State: Owned, Message: Owned> {
   processes: Map<Text, ProcessReport<State>> = Map(),

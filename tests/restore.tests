@@ -1,0 +1,37 @@
+import snapshots { Channel, Collector, Node, RunReused, Snapshot, Topology }
+
+const ab = Channel { from: "a", to: "b" }
+const ba = Channel { from: "b", to: "a" }
+
+// Both processes start the snapshot with their messages still on the way.
+fn busy_snapshot() -> Snapshot<Int, Text> {
+  topology = Topology.mesh(["a", "b"])
+  var a = Node<Int, Text>.new(topology, "a", 1), b = Node<Int, Text>.new(topology, "b", 1)
+  for word in ["one", "two"] { a.send(ab, word) }
+  b.send(ba, "three")
+  a.start_snapshot(10)
+  b.start_snapshot(20)
+  for packet in a.take_packets() { _ = b.receive(packet, () => 0) }
+  for packet in b.take_packets() { _ = a.receive(packet, () => 0) }
+
+  var collector = Collector<Int, Text>.new(topology, 1)
+  (a.take_pieces() + b.take_pieces()).filter_map(piece => collector.add(piece))[0]
+}
+
+test "a snapshot lists the messages to reinject" {
+  expect busy_snapshot().to_reinject() == [(ab, "one"), (ab, "two"), (ba, "three")]
+}
+
+test "restored nodes deliver what was in flight ahead of anything new" {
+  snapshot = busy_snapshot()
+  var a = Node.restore(snapshot, "a", run: 2), b = Node.restore(snapshot, "b", run: 2)
+  a.send(ab, "new")
+  expect a.take_packets().filter_map(packet => b.receive(packet, () => 0)) == ["one", "two", "new"]
+  expect b.take_packets().filter_map(packet => a.receive(packet, () => 0)) == ["three"]
+  expect a.start_snapshot(0) == 1
+}
+
+test "a restore needs a process of the snapshot, and a new run" {
+  expect Node.restore(busy_snapshot(), "c", run: 2) fails :unknown_process("c")
+  expect Node.restore(busy_snapshot(), "a", run: 1) fails RunReused { run: 1 }
+}
