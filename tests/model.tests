@@ -1,0 +1,239 @@
+// Runs whole systems through random steps. Each process's state is the list of all that it has sent
+// and received, so a snapshot can be judged by the spec's own words.
+import random
+import snapshots { Channel, Collector, Missing, Node, Packet, Piece, Snapshot, Topology }
+
+const names: List<Text> = ["a", "b", "c"]
+
+type Who = Int where 0 <= it < 3
+data Link { from: Who, to: Who, is_second: Bool }
+
+// A u8 picks one of the channels, pieces, packets or snapshots that there are at the time.
+type Step = send(u8) | deliver(u8) | start(Who) | collect(u8) | misdeliver(u8) | restore(u8)
+
+// Every message is a different number.
+data History { sent: List<(Channel, Int)> = [], received: List<(Channel, Int)> = [] }
+
+type World {
+  topology: Topology,
+  run: Int = 1,
+  nodes: List<Node<History, Int>>,
+  collector: Collector<History, Int>,
+  histories: List<History>,
+  next_message: Int = 0,
+  on_wire: List<Packet<Int>> = [],
+  all_packets: List<Packet<Int>> = [],
+  in_mail: List<Piece<History, Int>> = [],
+  // For each process, the states that it has supplied in this run.
+  supplied: List<List<History>> = [[], [], []],
+  // For each snapshot of this run, what the collector hasn't been given.
+  missing: Map<Size, Missing> = Map(),
+  snapshots: List<Snapshot<History, Int>> = [],
+}
+
+fn World.new(links: [Link]) -> World {
+  channels = links.map(link => Channel {
+    from: names[link.from],
+    to: names[link.to],
+    label: if link.is_second { "second" } else { "" },
+  })
+
+  topology = Topology(["a", "b", "c"], Set.of(channels).keys())
+  World {
+    topology,
+    nodes: names.map(name => Node.new(topology, name, 1)),
+    collector: Collector.new(topology, 1),
+    histories: List.filled(3, History {}),
+  }
+}
+
+fn index_of(name: Str) -> Int {
+  names.find_where(other => other == name) else panic("no {name}")
+}
+
+fn pick(size: Size, choice: u8) -> Int? {
+  if size == 0 { none } else { Int(choice) % size }
+}
+
+fn on(channel: Channel, events: [(Channel, Int)]) -> List<Int> {
+  events.filter(event => event.0 == channel).map(event => event.1)
+}
+
+fn World.step(edit self, step: Step) {
+  channels = @topology.channels.keys()
+  match step {
+    :send(choice) => if pick(channels.size, choice) is some(at) { @send(channels[at]) }
+    :deliver(choice) => if pick(@on_wire.size, choice) is some(at) {
+      @deliver(@on_wire[at].channel)
+    }
+    :start(who) => @start(who)
+    :collect(choice) => if pick(@in_mail.size, choice) is some(at) { @collect(at) }
+    :misdeliver(choice) => if pick(@all_packets.size, choice) is some(at) { @misdeliver(at) }
+    :restore(choice) => if pick(@snapshots.size, choice) is some(at) { @restore(@snapshots[at]) }
+  }
+
+  for edit node in @nodes {
+    packets = node.take_packets()
+    @on_wire.extend(packets)
+    @all_packets.extend(packets)
+    @in_mail.append(node.take_pieces())
+  }
+}
+
+fn World.send(edit self, channel: Channel) {
+  @next_message += 1
+  @nodes[index_of(channel.from)].send(channel, @next_message)
+  @histories[index_of(channel.from)].sent.push((channel, @next_message))
+}
+
+fn World.start(edit self, who: Int) {
+  @supplied[who].push(@histories[who])
+  expect @nodes[who].start_snapshot(@histories[who]) == @supplied[who].size
+}
+
+fn World.deliver(edit self, channel: Channel) {
+  who = index_of(channel.to)
+  packet = @on_wire.remove(@on_wire.find_where(it => it.channel == channel) else panic("empty"))
+  is_marker = packet.body is :marker
+  message = @nodes[who].receive(packet, () => {
+    @supplied[who].push(@histories[who])
+    copy @histories[who]
+  })
+
+  expect (message is none) == is_marker
+  if message is some(number) {
+    sent = on(channel, @histories[index_of(channel.from)].sent)
+    expect number == sent[on(channel, @histories[who].received).size]
+    @histories[who].received.push((channel, number))
+  }
+}
+
+// Tries any packet that was ever sent, apart from one whose turn it is.
+fn World.misdeliver(edit self, at: Int) {
+  packet = @all_packets[at]
+  if @on_wire.first_where(other => other.channel == packet.channel) == packet { return }
+
+  edit node = @nodes[index_of(packet.channel.to)]
+  if packet.run != @run {
+    expect node.receive(packet, () => History {}) fails :wrong_run(_)
+  } else if @on_wire.has(packet) {
+    expect node.receive(packet, () => History {}) fails :early(_)
+  } else {
+    expect node.receive(packet, () => History {}) fails :repeated(_)
+  }
+}
+
+fn World.collect(edit self, at: Int) {
+  piece = @in_mail.remove(at)
+  if piece.run != @run {
+    expect @collector.add(piece) fails :wrong_run(_)
+    return
+  }
+
+  everything = Missing { processes: names, channels: @topology.channels.keys() }
+  edit missing = @missing.get_or_insert(piece.number, everything)
+  match piece.report {
+    :process(report) => missing.processes.retain(name => name != report.name)
+    :channel(report) => missing.channels.retain(channel => channel != report.channel)
+  }
+
+  is_complete = missing.processes.is_empty() and missing.channels.is_empty()
+  completed = @collector.add(piece)
+  expect (completed is not none) == is_complete
+  expect @collector.progress(piece.number) == if is_complete { :closed } else { :waiting(missing) }
+  if completed is some(snapshot) {
+    expect snapshot.run == @run and snapshot.number == piece.number
+    @check(snapshot)
+    @snapshots.push(snapshot)
+  }
+}
+
+fn World.check(self, snapshot: Snapshot<History, Int>) {
+  for who, name in names {
+    expect snapshot.states[name] == @supplied[who][snapshot.number - 1]
+  }
+
+  for channel in @topology.channels {
+    sent = on(channel, snapshot.states[channel.from].sent)
+    received = on(channel, snapshot.states[channel.to].received)
+    expect received.all(message => sent.has(message))
+    expect snapshot.channels[channel].in_flight == sent.filter(message => not received.has(message))
+    expect on(channel, snapshot.to_reinject()) == snapshot.channels[channel].in_flight
+  }
+}
+
+// The pieces in the mail outlive the crash, and misdeliver brings back the old packets.
+fn World.restore(edit self, snapshot: Snapshot<History, Int>) {
+  @run += 1
+  @nodes = names.map(name => Node.restore(snapshot, name, @run))
+  @histories = names.map(name => snapshot.states[name])
+  @collector = Collector.new(@topology, @run)
+  @on_wire.clear()
+  @supplied = [[], [], []]
+  @missing.clear()
+}
+
+// Lets everything arrive, and starts each snapshot wherever its markers couldn't reach.
+fn World.settle(edit self) {
+  latest = @supplied.map(states => states.size).max() else panic("no processes")
+  for who in 0..3 {
+    while not @on_wire.is_empty() { @step(:deliver(0)) }
+    while @supplied[who].size < latest { @step(:start(who)) }
+  }
+
+  while not @on_wire.is_empty() { @step(:deliver(0)) }
+  while not @in_mail.is_empty() { @step(:collect(0)) }
+  expect @snapshots.count(snapshot => snapshot.run == @run) == latest
+  expect @collector.incomplete().is_empty()
+  for channel in @topology.channels {
+    sent = on(channel, @histories[index_of(channel.from)].sent)
+    expect on(channel, @histories[index_of(channel.to)].received) == sent
+  }
+}
+
+test "every snapshot is consistent, and every message arrives" (
+  links: List<Link>,
+  steps: List<Step>,
+) {
+  var world = World.new(links)
+  for step in steps { world.step(step) }
+  world.settle()
+}
+
+test "one start is enough just when the topology says so" (links: List<Link>, who: Who) {
+  var world = World.new(links)
+  world.step(:start(who))
+  while not world.on_wire.is_empty() { world.step(:deliver(0)) }
+  while not world.in_mail.is_empty() { world.step(:collect(0)) }
+  unreached = world.topology.unreached_from([names[who]])
+  match world.collector.progress(1) {
+    :closed => expect unreached.is_empty()
+    :waiting(missing) => expect not unreached.is_empty() and missing.processes == unreached
+  }
+}
+
+// Generated lists are seldom long enough to finish a snapshot and then restore it.
+test "the same holds through long runs with many restores" {
+  var rng = random.new(each(1..=20)), links = [Link { from: 0, to: 0, is_second: true }].list()
+  for from in 0..3 {
+    for to in 0..3 {
+      if from != to { links.push(Link { from, to, is_second: false }) }
+    }
+  }
+
+  var world = World.new(links)
+  for _ in 0..1500 {
+    choice = u8(rng.below(256))
+    world.step(match rng.below(200) {
+      0..=39 => :send(choice)
+      40..=109 => :deliver(choice)
+      110..=117 => :start(rng.below(3))
+      118..=179 => :collect(choice)
+      180..=197 => :misdeliver(choice)
+      else => :restore(choice)
+    })
+  }
+
+  world.settle()
+  expect world.run > 2 and world.snapshots.any(snapshot => not snapshot.to_reinject().is_empty())
+}
