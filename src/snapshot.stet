@@ -1,4 +1,6 @@
 // A complete, consistent picture of a system, and how one is put together from its reports.
+import bytes { Bytes }
+import json { Json }
 import ./topology { Channel, Topology }
 import ./wire { ProcessReport, Run, SnapshotNumber }
 
@@ -19,6 +21,10 @@ pub type Snapshot<State: Owned, Message: Owned> {
   claim every channel, _ in @channels { @topology.channels.has(channel) }
   // Whatever was sent has either been received or is in flight.
   claim every _, traffic in @channels { traffic.sent == traffic.received + traffic.in_flight.size }
+
+// A snapshot that's read is tested against those claims, so one that has lost a part is refused.
+pub Snapshot<State: Json + Owned, Message: Json + Owned> is Json
+pub Snapshot<State: Bytes<For> + Owned, Message: Bytes<For> + Owned> is Bytes
 
 // Lists the messages that were in flight, which a restored system has to deliver before any others.
 // Those of each channel are in the order that they were sent. Node.restore sends them for you.

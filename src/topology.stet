@@ -1,7 +1,9 @@
 // The processes of a system, and the channels between them.
+import bytes { Bytes }
+import json { Json }
 
 // A one-way, ordered channel. The label tells apart several that join the same two processes.
-pub data Channel { from: Text, to: Text, label: Text = "" }
+pub data Channel is Json, Bytes { from: Text, to: Text, label: Text = "" }
 
 Channel is Shown {
   fn text(self) -> Text {
@@ -32,6 +34,7 @@ pub type Topology { pub readonly processes: Set<Text>, pub readonly channels: Se
   claim every channel in @channels { @processes.has(channel.from) and @processes.has(channel.to) }
 
 Topology is Equal
+pub Topology is Json, Bytes
 
 pub fn Topology.new(processes: [Str], channels: [Channel]) -> Topology fails TopologyError {
   var names = Set<Text>(), links = Set<Channel>()

@@ -1,4 +1,6 @@
 // What a node hands to its user to be carried elsewhere.
+import bytes { Bytes }
+import json { Json }
 import ./topology { Channel }
 
 // Names one life of the system, from a start or a restore until the next. Any number will do, as
@@ -13,6 +15,9 @@ pub type Body<Message> = message(Message) | marker
 // What travels on a channel. It says where it belongs, so that a transport that loses, repeats or
 // reorders it is caught before it can spoil a snapshot.
 pub data Packet<Message> { run: Run, channel: Channel, position: Position, body: Body<Message> }
+
+Packet<Message: Json> is Json
+Packet<Message: Bytes<For>> is Bytes
 
 // The snapshots of a run are numbered from 1. Each channel carries their markers in that order.
 pub type SnapshotNumber = Size where it >= 1
@@ -32,3 +37,6 @@ pub type Report<State, Message> = process(ProcessReport<State>) | channel(Channe
 
 // One part of a snapshot, on its way to the collector. Pieces may travel in any order.
 pub data Piece<State, Message> { run: Run, number: SnapshotNumber, report: Report<State, Message> }
+
+Piece<State: Json, Message: Json> is Json
+Piece<State: Bytes<For>, Message: Bytes<For>> is Bytes
