@@ -38,14 +38,19 @@ pub unique type Node<State: Owned, Message: Owned + Copy> {
   // The number of the last snapshot for which the state was recorded. Each outgoing channel has
   // been sent that many markers.
   pub readonly recorded: Size = 0,
-  sent: Map<Channel, Size>,
-  inlets: Map<Channel, Inlet<Message>>,
-  packets: List<Packet<Message>> = [],
-  pieces: List<Piece<State, Message>> = [],
+  internal readonly sent: Map<Channel, Size>,
+  internal readonly inlets: Map<Channel, Inlet<Message>>,
+  internal readonly packets: List<Packet<Message>> = [],
+  internal readonly pieces: List<Piece<State, Message>> = [],
 }
+  // A channel is being recorded for just those snapshots whose markers it hasn't brought.
+  claim every _, inlet in @inlets { inlet.next.markers + inlet.cuts.size == @recorded }
 
 pub fn Node.new(topology: Topology, name: Str, run: Run) -> Node<State, Message>
     fails TopologyError {
+  claim fails == not topology.processes.has(name)
+  claim if succeeds { result.is_new(topology, name, run) }
+
   if not topology.processes.has(name) { fail :unknown_process(name) }
 
   var sent = Map<Channel, Size>(), inlets = Map<Channel, Inlet<Message>>()
@@ -76,6 +81,16 @@ pub fn Node.restore(snapshot: Snapshot<State, Message>, name: Str, run: Run) -> 
 
 // Queues a message for take_packets.
 pub fn Node.send(edit self, channel: Channel, take message: Message) fails ChannelError {
+  // No snapshot can hold a message up.
+  claim fails == not (old @sent).has(channel)
+  claim if fails { identical(self, old self) }
+  claim if succeeds {
+    @packets.size == old @packets.size + 1
+      and identical(@packets[..old @packets.size], old @packets)
+      and identical(@packets[old @packets.size].body, :message(old message))
+      and @packets[old @packets.size].channel == channel
+  }
+
   edit count = @sent.get(channel) else fail :unknown_channel(channel)
   position = Position { messages: count, markers: @recorded }
   @packets.push(Packet { run: @run, channel, position, body: :message(message) })
@@ -90,6 +105,15 @@ pub fn Node.receive<State: Owned, Message: Owned + Copy, E>(
   take packet: Packet<Message>,
   local_state: fn() -> State fails E,
 ) -> Message? fails ChannelError | E {
+  // A message whose turn it is comes straight out, whatever snapshots are under way.
+  claim if (old packet).body is :message(message) and (old self).expects(old packet) {
+    succeeds and identical(result, some(message))
+  }
+
+  claim if (old packet).body is :marker and succeeds { result is none }
+  claim if not (old self).expects(old packet) { fails }
+  claim if fails { identical(self, old self) }
+
   Packet { run, channel, position, body } = take packet
   if run != @run { fail ChannelError.wrong_run(run) }
   edit inlet = @inlets.get(channel) else fail ChannelError.unknown_channel(channel)
@@ -113,6 +137,23 @@ pub fn Node.receive<State: Owned, Message: Owned + Copy, E>(
 // Records the state for the next snapshot, queues its markers, and returns its number. Processes
 // that start the same number before its markers reach them all take part in one snapshot.
 pub fn Node.start_snapshot(edit self, take state: State) -> ignorable SnapshotNumber {
+  claim result == @recorded and @recorded == old @recorded + 1
+  claim @name == old @name and @run == old @run and identical(@sent, old @sent)
+
+  // Each outgoing channel gets a marker, behind all that was sent on it.
+  claim @packets.size == old @packets.size + @sent.size
+  claim identical(@packets[..old @packets.size], old @packets)
+  claim every at, entry in @sent.entry_list() {
+    @packets[old @packets.size + at].is_marker(@run, entry.key, entry.value, old @recorded)
+  }
+
+  // Each incoming channel starts a recording.
+  claim every channel: Channel { @inlets.has(channel) == (old @inlets).has(channel) }
+  claim every channel, inlet in @inlets { inlet.is_after_cut((old @inlets)[channel]) }
+
+  claim @pieces.size == old @pieces.size + 1 and identical(@pieces[..old @pieces.size], old @pieces)
+  claim @pieces[old @pieces.size].is_state(@run, result, @name, old state)
+
   for channel, count in @sent {
     position = Position { messages: count, markers: @recorded }
     @packets.push(Packet { run: @run, channel, position, body: :marker })
@@ -143,4 +184,27 @@ fn check_turn(channel: Channel, position: Position, expected: Position) fails Ch
   }
 
   if position != expected { fail :repeated(channel) }
+}
+
+// The claims above are written in these terms.
+
+internal spec fn Node.is_new(self, topology: Topology, name: Str, run: Run) -> Bool {
+  @name == name
+    and @run == run
+    and @recorded == 0
+    and @packets.is_empty()
+    and @pieces.is_empty()
+    and (every _, count in @sent { count == 0 })
+    and (every _, inlet in @inlets { inlet.next == Position {} })
+    and every channel: Channel {
+      @sent.has(channel) == (topology.channels.has(channel) and channel.from == name)
+        and @inlets.has(channel) == (topology.channels.has(channel) and channel.to == name)
+    }
+}
+
+// Whether this is the very next packet on one of the node's incoming channels.
+spec fn Node.expects(self, packet: Packet<Message>) -> Bool {
+  packet.run == @run
+    and @inlets.get(packet.channel) is some(inlet)
+    and inlet.next == packet.position
 }

@@ -40,3 +40,25 @@ pub data Piece<State, Message> { run: Run, number: SnapshotNumber, report: Repor
 
 Piece<State: Json, Message: Json> is Json
 Piece<State: Bytes<For>, Message: Bytes<For>> is Bytes
+
+internal spec fn Packet.is_marker(
+  self,
+  run: Run,
+  channel: Channel,
+  messages: Int,
+  markers: Int,
+) -> Bool {
+  @body is :marker
+    and @run == run
+    and @channel == channel
+    and @position.messages == messages
+    and @position.markers == markers
+}
+
+internal spec fn Piece.is_state(self, run: Run, number: Int, name: Str, state: State) -> Bool {
+  @run == run
+    and @number == number
+    and @report is :process(report)
+    and report.name == name
+    and identical(report.state, state)
+}
