@@ -37,6 +37,7 @@ pub type Collector<State: Owned, Message: Owned> {
   closed_through: Size = 0,
   closed_ahead: Set<Size> = Set(),
 }
+  claim every _, reports in @open { reports.are_within(@topology) }
 
 pub fn Collector.new(take topology: Topology, run: Run) -> Collector<State, Message> {
   Collector { topology, run }
@@ -46,6 +47,46 @@ pub fn Collector.new(take topology: Topology, run: Run) -> Collector<State, Mess
 // be a Mismatch, they're all dropped, since there's no telling which is wrong.
 pub fn Collector.add(edit self, take piece: Piece<State, Message>) -> Snapshot<State, Message>?
     fails PieceError | Mismatch {
+  spec added = old piece
+  spec before = old self
+
+  claim @run == old @run and identical(@topology, old @topology)
+  claim if fails PieceError(_) { identical(self, before) }
+  claim (fails PieceError(_)) == not before.wants(added)
+
+  // A snapshot comes out just when every process and channel has reported.
+  claim if succeeds { (result is not none) == before.is_completed_by(added) }
+  claim if fails Mismatch(_) { before.is_completed_by(added) }
+
+  // It holds what they reported for that snapshot.
+  claim if succeeds and result is some(snapshot) {
+    snapshot.run == @run
+      and snapshot.number == added.number
+      and identical(snapshot.topology, @topology)
+      and (every name, state in snapshot.states {
+        identical(some(state), before.state_with(added, added.number, name))
+      })
+      and every channel, traffic in snapshot.channels {
+        identical(some(traffic.in_flight), before.in_flight_with(added, added.number, channel))
+      }
+  }
+
+  // The piece is kept under its own snapshot until that closes, and no other piece is disturbed.
+  claim if not fails PieceError(_) {
+    every number: SnapshotNumber {
+      if number == added.number and (fails or result is not none) {
+        @is_closed(number) and not @open.has(number)
+      } else {
+        (every name: Text {
+          identical(@state(number, name), before.state_with(added, number, name))
+        })
+          and every channel: Channel {
+            identical(@in_flight(number, channel), before.in_flight_with(added, number, channel))
+          }
+      }
+    }
+  }
+
   Piece { run, number, report } = take piece
   if @refusal(run, number, report) is some(reason) { fail reason }
 
@@ -64,6 +105,18 @@ pub fn Collector.add(edit self, take piece: Piece<State, Message>) -> Snapshot<S
 
 // A snapshot of which no piece has arrived is waiting for everything.
 pub fn Collector.progress(self, number: SnapshotNumber) -> Progress {
+  claim (result is :closed) == @is_closed(number)
+  claim if result is :waiting(missing) {
+    (every name: Text {
+      missing.processes.has(name)
+        == (@topology.processes.has(name) and @state(number, name) is none)
+    })
+      and every channel: Channel {
+        missing.channels.has(channel)
+          == (@topology.channels.has(channel) and @in_flight(number, channel) is none)
+      }
+  }
+
   if @is_closed(number) { return :closed }
 
   :waiting(Missing {
@@ -78,6 +131,11 @@ pub fn Collector.incomplete(self) -> List<SnapshotNumber> { @open.keys().sorted(
 // Gives up on this snapshot and all older ones, and frees their pieces. Those that come later are
 // refused.
 pub fn Collector.abandon_through(edit self, number: SnapshotNumber) {
+  claim every other: SnapshotNumber {
+    @is_closed(other) == (other <= number or (old self).is_closed(other))
+      and identical(@open.get(other), if other <= number { none } else { (old @open).get(other) })
+  }
+
   @open.retain((other, _) => other > number)
   @closed_ahead.retain(other => other > number)
   @closed_through = max(@closed_through, number)
@@ -89,7 +147,10 @@ fn Collector.is_closed(self, number: Size) -> Bool {
 }
 
 fn Collector.compact_closed(edit self) {
+  claim every number: Size { @is_closed(number) == (old self).is_closed(number) }
+
   while Size.of(@closed_through + 1) is some(next) and @closed_ahead.swap_remove(next) {
+    invariant every number: Size { @is_closed(number) == (old self).is_closed(number) }
     decreases @closed_ahead.size
 
     @closed_through = next
@@ -130,6 +191,80 @@ fn has_all<State: Owned, Message: Owned>(
   reports: Reports<State, Message>,
   topology: Topology,
 ) -> Bool {
+  proved require reports.are_within(topology)
+  claim result == reports.cover(topology)
+
+  proof same_size_means_same_keys(reports.processes.keys(), topology.processes.keys())
+  proof same_size_means_same_keys(reports.channels.keys(), topology.channels.keys())
   reports.processes.size == topology.processes.size
     and reports.channels.size == topology.channels.size
+}
+
+proof fn same_size_means_same_keys<K: Exact>(part: [K], whole: [K]) {
+  require part.all_distinct(key => key), whole.all_distinct(key => key)
+  require every key in part { whole.has(key) }
+  claim (part.size == whole.size) == every key in whole { part.has(key) }
+
+  pigeonhole(part, key => key, whole)
+  if every key in whole { part.has(key) } { pigeonhole(whole, key => key, part) }
+}
+
+// The claims above are written in these terms. The first two say what the collector holds, and the
+// others what it would hold with one more piece.
+
+internal spec fn Collector.state(self, number: SnapshotNumber, name: Str) -> State? {
+  reports = try @open.get(number)
+  report = try reports.processes.get(name)
+  some(report.state)
+}
+
+internal spec fn Collector.in_flight(
+  self,
+  number: SnapshotNumber,
+  channel: Channel,
+) -> List<Message>? {
+  reports = try @open.get(number)
+  reports.channels.get(channel)
+}
+
+spec fn Collector.state_with(
+  self,
+  piece: Piece<State, Message>,
+  number: SnapshotNumber,
+  name: Str,
+) -> State? {
+  if piece.number == number and piece.report is :process(report) and report.name == name {
+    return some(report.state)
+  }
+
+  @state(number, name)
+}
+
+spec fn Collector.in_flight_with(
+  self,
+  piece: Piece<State, Message>,
+  number: SnapshotNumber,
+  channel: Channel,
+) -> List<Message>? {
+  if piece.number == number and piece.report is :channel(report) and report.channel == channel {
+    return some(report.in_flight)
+  }
+
+  @in_flight(number, channel)
+}
+
+spec fn Collector.wants(self, piece: Piece<State, Message>) -> Bool {
+  piece.run == @run and not @is_closed(piece.number) and match piece.report {
+    :process(report) =>
+      @topology.processes.has(report.name) and @state(piece.number, report.name) is none
+    :channel(report) =>
+      @topology.channels.has(report.channel) and @in_flight(piece.number, report.channel) is none
+  }
+}
+
+spec fn Collector.is_completed_by(self, piece: Piece<State, Message>) -> Bool {
+  (every name in @topology.processes { @state_with(piece, piece.number, name) is not none })
+    and every channel in @topology.channels {
+      @in_flight_with(piece, piece.number, channel) is not none
+    }
 }

@@ -43,6 +43,16 @@ pub data Reports<State: Owned, Message: Owned> {
   channels: Map<Channel, List<Message>> = Map(),
 }
 
+internal spec fn Reports.are_within(self, topology: Topology) -> Bool {
+  (every name, _ in @processes { topology.processes.has(name) })
+    and every channel, _ in @channels { topology.channels.has(channel) }
+}
+
+internal spec fn Reports.cover(self, topology: Topology) -> Bool {
+  (every name in topology.processes { @processes.has(name) })
+    and every channel in topology.channels { @channels.has(channel) }
+}
+
 // The reports disagree about this channel, so they don't come from one cut. Either a node was given
 // a different topology, or a run's number was used again.
 pub data Mismatch { channel: Channel }
@@ -53,18 +63,44 @@ Mismatch is Shown {
   }
 }
 
-// Needs a report from each process and channel. It's a function and not a method so that the
-// package's users, who get the methods, can't make a snapshot of their own.
-pub fn assemble<State: Owned, Message: Owned>(
+internal fn assemble<State: Owned, Message: Owned>(
   topology: Topology,
   run: Run,
   number: SnapshotNumber,
   take reports: Reports<State, Message>,
 ) -> Snapshot<State, Message> fails Mismatch {
+  proved require reports.cover(topology)
+  claim never panics
+  claim if succeeds {
+    result.run == run and result.number == number and identical(result.topology, topology)
+  }
+
+  claim if succeeds {
+    every name, state in result.states { identical(state, (old reports).processes[name].state) }
+  }
+
+  claim if succeeds {
+    every channel, traffic in result.channels {
+      identical(traffic.in_flight, (old reports).channels[channel])
+    }
+  }
+
   for _, report in reports.processes { check_channels_known(topology, report) }
 
   var channels = Map<Channel, Traffic<Message>>()
   for channel in topology.channels {
+    invariant every other: Channel {
+      if _rest.has(other) { reports.channels.has(other) }
+    }
+
+    invariant every other, messages in reports.channels {
+      identical(some(messages), (old reports).channels.get(other))
+    }
+
+    invariant every other, traffic in channels {
+      identical(some(traffic.in_flight), (old reports).channels.get(other))
+    }
+
     sent = reports.processes[channel.from].sent.get(channel) else fail Mismatch { channel }
     received = reports.processes[channel.to].received.get(channel) else fail Mismatch { channel }
     in_flight = reports.channels.swap_remove(channel) else panic("a channel hasn't reported")
@@ -74,6 +110,18 @@ pub fn assemble<State: Owned, Message: Owned>(
 
   var states = Map<Text, State>()
   for name in topology.processes {
+    invariant every other: Text {
+      if _rest.has(other) { reports.processes.has(other) }
+    }
+
+    invariant every other, report in reports.processes {
+      identical(some(report), (old reports).processes.get(other))
+    }
+
+    invariant every other, state in states {
+      (old reports).processes.get(other) is some(report) and identical(state, report.state)
+    }
+
     report = reports.processes.swap_remove(name) else panic("a process hasn't reported")
     states[name] = take report.state
   }
