@@ -77,9 +77,10 @@ pub fn Collector.add(edit self, take piece: Piece<State, Message>) -> Snapshot<S
       if number == added.number and (fails or result is not none) {
         @is_closed(number) and not @open.has(number)
       } else {
-        (every name: Text {
-          identical(@state(number, name), before.state_with(added, number, name))
-        })
+        @is_closed(number) == before.is_closed(number)
+          and (every name: Text {
+            identical(@state(number, name), before.state_with(added, number, name))
+          })
           and every channel: Channel {
             identical(@in_flight(number, channel), before.in_flight_with(added, number, channel))
           }

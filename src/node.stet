@@ -66,12 +66,38 @@ pub fn Node.new(topology: Topology, name: Str, run: Run) -> Node<State, Message>
 // outgoing channels is already queued, ahead of anything new, so don't send that again.
 pub fn Node.restore(snapshot: Snapshot<State, Message>, name: Str, run: Run) -> Node<State, Message>
     fails TopologyError | RunReused {
+  claim fails == (run == snapshot.run or not snapshot.topology.processes.has(name))
+  claim if succeeds { result.name == name and result.run == run }
+  claim if succeeds {
+    every channel, traffic in snapshot.channels {
+      identical(
+        result.queued_on(channel),
+        if channel.from == name { traffic.in_flight } else { [] },
+      )
+    }
+  }
+
   if run == snapshot.run { fail RunReused { run } }
 
   var node = Node<State, Message>.new(snapshot.topology, name, run)
   for channel, traffic in snapshot.channels {
+    invariant node.name == name and node.run == run
+    invariant every other, cut in snapshot.channels {
+      identical(
+        node.queued_on(other),
+        if other.from == name and not _rest.has(other) { cut.in_flight } else { [] },
+      )
+    }
+
     if channel.from != name { continue }
-    for message in traffic.in_flight {
+    spec before = node
+    for at, message in traffic.in_flight {
+      invariant node.name == name and node.run == run
+      invariant identical(node.queued_on(channel), traffic.in_flight[..at])
+      invariant every other: Channel {
+        other == channel or identical(node.queued_on(other), before.queued_on(other))
+      }
+
       node.send(channel, message) catch _ { panic("a node has all of its outgoing channels") }
     }
   }
@@ -89,6 +115,15 @@ pub fn Node.send(edit self, channel: Channel, take message: Message) fails Chann
       and identical(@packets[..old @packets.size], old @packets)
       and identical(@packets[old @packets.size].body, :message(old message))
       and @packets[old @packets.size].channel == channel
+  }
+
+  claim if succeeds {
+    every other: Channel {
+      identical(
+        @queued_on(other),
+        (old self).queued_on(other) + if other == channel { [old message] } else { [] },
+      )
+    }
   }
 
   edit count = @sent.get(channel) else fail :unknown_channel(channel)
@@ -200,6 +235,15 @@ internal spec fn Node.is_new(self, topology: Topology, name: Str, run: Run) -> B
       @sent.has(channel) == (topology.channels.has(channel) and channel.from == name)
         and @inlets.has(channel) == (topology.channels.has(channel) and channel.to == name)
     }
+}
+
+// The messages for one channel that take_packets would return, in order.
+spec fn Node.queued_on(self, channel: Channel) -> [Message] {
+  @packets.flat_map(packet => if packet.channel == channel and packet.body is :message(message) {
+    [message]
+  } else {
+    []
+  })
 }
 
 // Whether this is the very next packet on one of the node's incoming channels.
