@@ -151,7 +151,6 @@ fn Collector.compact_closed(edit self) {
   claim every number: Size { @is_closed(number) == (old self).is_closed(number) }
 
   while Size.of(@closed_through + 1) is some(next) and @closed_ahead.swap_remove(next) {
-    invariant every number: Size { @is_closed(number) == (old self).is_closed(number) }
     decreases @closed_ahead.size
 
     @closed_through = next

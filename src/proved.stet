@@ -52,12 +52,12 @@ pub fn run_system(
   var packets = List<Packet<Int>>(), pieces = List<Piece<Counts, Int>>()
   for name in topology.processes {
     invariant every _, node in nodes { history.explains_node(node) }
-    invariant every key, node in nodes { node.name == key }
 
     nodes[name] = Node<Counts, Int>.new(topology, name, 1) catch _ { panic("it's in the topology") }
   }
 
   for step in steps {
+    // The prover can find some of these itself, but together they're the whole argument.
     invariant history.channel == channel and history.number == number and history.is_sound()
     invariant every key, node in nodes { node.name == key and history.explains_node(node) }
     invariant every packet in packets { history.explains_packet(packet) }
