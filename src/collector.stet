@@ -40,6 +40,9 @@ pub type Collector<State: Owned, Message: Owned> {
   claim every _, reports in @open { reports.are_within(@topology) }
 
 pub fn Collector.new(take topology: Topology, run: Run) -> Collector<State, Message> {
+  claim result.run == run and identical(result.topology, old topology) and result.open.is_empty()
+  claim every number: SnapshotNumber { not result.is_closed(number) }
+
   Collector { topology, run }
 }
 

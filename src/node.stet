@@ -146,7 +146,8 @@ pub fn Node.receive<State: Owned, Message: Owned + Copy, E>(
   }
 
   claim if (old packet).body is :marker and succeeds { result is none }
-  claim if not (old self).expects(old packet) { fails }
+  claim (fails ChannelError(_)) == not (old self).expects(old packet)
+  claim if succeeds { @has_moved_past(old packet) }
   claim if fails { identical(self, old self) }
 
   Packet { run, channel, position, body } = take packet
@@ -208,10 +209,18 @@ pub fn Node.start_snapshot(edit self, take state: State) -> ignorable SnapshotNu
 
 // Removes the packets that are waiting to go out. Carry each to the process packet.channel.to, and
 // keep those of each channel in this order.
-pub fn Node.take_packets(edit self) -> List<Packet<Message>> { replace(edit @packets, []) }
+pub fn Node.take_packets(edit self) -> List<Packet<Message>> {
+  claim identical(result, old @packets) and @packets.is_empty()
+
+  replace(edit @packets, [])
+}
 
 // Removes the pieces that are waiting to go to the collector.
-pub fn Node.take_pieces(edit self) -> List<Piece<State, Message>> { replace(edit @pieces, []) }
+pub fn Node.take_pieces(edit self) -> List<Piece<State, Message>> {
+  claim identical(result, old @pieces) and @pieces.is_empty()
+
+  replace(edit @pieces, [])
+}
 
 fn check_turn(channel: Channel, position: Position, expected: Position) fails ChannelError {
   if position.messages > expected.messages or position.markers > expected.markers {
@@ -251,4 +260,12 @@ spec fn Node.expects(self, packet: Packet<Message>) -> Bool {
   packet.run == @run
     and @inlets.get(packet.channel) is some(inlet)
     and inlet.next == packet.position
+}
+
+// Whether it's now the turn of the packet that was sent after this one.
+spec fn Node.has_moved_past(self, packet: Packet<Message>) -> Bool {
+  inlet = @inlets.get(packet.channel) else return false
+  markers = if packet.body is :marker { 1 } else { 0 }
+  inlet.next.markers == packet.position.markers + markers
+    and inlet.next.messages == packet.position.messages + 1 - markers
 }

@@ -158,6 +158,13 @@ fn World.check(self, snapshot: Snapshot<History, Int>) {
     received = on(channel, snapshot.states[channel.to].received)
     expect received.all(message => sent.has(message))
     expect snapshot.channels[channel].in_flight == sent.filter(message => not received.has(message))
+
+    // Histories go back past a restore, but the snapshot's counts don't.
+    traffic = snapshot.channels[channel]
+    if @run == 1 {
+      expect traffic.sent == sent.size and traffic.received == received.size
+    }
+
     expect on(channel, snapshot.to_reinject()) == snapshot.channels[channel].in_flight
   }
 }
