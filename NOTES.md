@@ -12,3 +12,12 @@
 4. Taking snapshots, however many overlap, never holds up, drops or reorders my messages.
 5. Restoring delivers each message that was in flight exactly once, ahead of anything new on its channel.
 6. Nothing from another snapshot, or from before a restore, gets into my snapshot.
+
+## Other rules that a user would notice
+- A restored system numbers its snapshots from 1 again, and counts its messages from 0. The reinjected ones count as sent.
+- A restore under the snapshot's own run is refused. The package can't tell if some other earlier run's number is used again.
+- A repeated packet or piece is refused and not ignored, since it may be from a process that restarted without a new run. A transport that repeats them can catch `:repeated` and `:closed`.
+- A snapshot whose pieces are a `Mismatch` is dropped, and can't be completed later.
+- A node keeps a copy of each message on a channel from its cut until that channel's marker arrives, with no limit. Abandoning the snapshot at the collector doesn't stop that.
+- A process may have a channel to itself, or no channels. The topology is fixed for a run, and a restore keeps it.
+- An assembled snapshot lists its processes and channels in the topology's order.
