@@ -113,6 +113,27 @@ test "a message can't overtake a marker, nor a marker a message" {
   expect b.receive(packets[2], not_asked) == "after"
 }
 
+test "what's queued stays queued, whatever else the node does" {
+  label = each("", "urgent")
+  (out, back) = (Channel { ..ab, label }, Channel { ..ba, label })
+  topology = Topology(["a", "b"], [out, back])
+  var a = Node<Int, Text>.new(topology, "a", 1), b = Node<Int, Text>.new(topology, "b", 1)
+  a.send(out, "one")
+  a.start_snapshot(7)
+  a.send(out, "two")
+
+  // A message, the marker that a is waiting for, and one that's new to it.
+  b.send(back, "crossing")
+  b.start_snapshot(0)
+  b.start_snapshot(0)
+  expect carry(edit b, edit a) == ["crossing"]
+
+  expect take_summaries(edit a)
+    == ["1: a is 7", "1: {back} has [crossing]", "2: a is 0", "2: {back} has []"]
+  expect a.take_packets().map(packet => packet.body)
+    == [:message("one"), :marker, :message("two"), :marker]
+}
+
 data Busy {}
 
 fn busy() -> Int { fail Busy {} }

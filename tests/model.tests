@@ -9,13 +9,26 @@ type Who = Int where 0 <= it < 3
 data Link { from: Who, to: Who, is_second: Bool }
 
 // A u8 picks one of the channels, pieces, packets or snapshots that there are at the time.
-type Step = send(u8) | deliver(u8) | start(Who) | collect(u8) | misdeliver(u8) | restore(u8)
+type Step =
+  | send(u8)
+  | deliver(u8)
+  | start(Who)
+  | take_packets(Who)
+  | take_pieces(Who)
+  | collect(u8)
+  | misdeliver(u8)
+  | restore(u8)
+
+// A prompt system empties every node after every step. A lazy one waits for a step that says to, so
+// its nodes are used while they have packets and pieces queued.
+type Pace = prompt | lazy
 
 // Every message is a different number.
 data History { sent: List<(Channel, Int)> = [], received: List<(Channel, Int)> = [] }
 
 type World {
   topology: Topology,
+  pace: Pace,
   run: Int = 1,
   nodes: List<Node<History, Int>>,
   collector: Collector<History, Int>,
@@ -31,7 +44,7 @@ type World {
   snapshots: List<Snapshot<History, Int>> = [],
 }
 
-fn World.new(links: [Link]) -> World {
+fn World.new(links: [Link], pace: Pace) -> World {
   channels = links.map(link => Channel {
     from: names[link.from],
     to: names[link.to],
@@ -41,6 +54,7 @@ fn World.new(links: [Link]) -> World {
   topology = Topology(["a", "b", "c"], Set.of(channels).keys())
   World {
     topology,
+    pace,
     nodes: names.map(name => Node.new(topology, name, 1)),
     collector: Collector.new(topology, 1),
     histories: List.filled(3, History {}),
@@ -67,18 +81,30 @@ fn World.step(edit self, step: Step) {
       @deliver(@on_wire[at].channel)
     }
     :start(who) => @start(who)
+    :take_packets(who) => @take_packets(who)
+    :take_pieces(who) => @take_pieces(who)
     :collect(choice) => if pick(@in_mail.size, choice) is some(at) { @collect(at) }
     :misdeliver(choice) => if pick(@all_packets.size, choice) is some(at) { @misdeliver(at) }
     :restore(choice) => if pick(@snapshots.size, choice) is some(at) { @restore(@snapshots[at]) }
   }
 
-  for edit node in @nodes {
-    packets = node.take_packets()
-    @on_wire.extend(packets)
-    @all_packets.extend(packets)
-    @in_mail.append(node.take_pieces())
+  if @pace is :prompt { @empty_nodes() }
+}
+
+fn World.empty_nodes(edit self) {
+  for who in 0..@nodes.size {
+    @take_packets(who)
+    @take_pieces(who)
   }
 }
+
+fn World.take_packets(edit self, who: Int) {
+  packets = @nodes[who].take_packets()
+  @on_wire.extend(packets)
+  @all_packets.extend(packets)
+}
+
+fn World.take_pieces(edit self, who: Int) { @in_mail.append(@nodes[who].take_pieces()) }
 
 fn World.send(edit self, channel: Channel) {
   @next_message += 1
@@ -182,6 +208,8 @@ fn World.restore(edit self, snapshot: Snapshot<History, Int>) {
 
 // Lets everything arrive, and starts each snapshot wherever its markers couldn't reach.
 fn World.settle(edit self) {
+  @pace = :prompt
+  @empty_nodes()
   latest = @supplied.map(states => states.size).max() else panic("no processes")
   for who in 0..3 {
     while not @on_wire.is_empty() { @step(:deliver(0)) }
@@ -202,13 +230,13 @@ test "every snapshot is consistent, and every message arrives" (
   links: List<Link>,
   steps: List<Step>,
 ) {
-  var world = World.new(links)
+  var world = World.new(links, each(Pace.all))
   for step in steps { world.step(step) }
   world.settle()
 }
 
 test "one start is enough just when the topology says so" (links: List<Link>, who: Who) {
-  var world = World.new(links)
+  var world = World.new(links, :prompt)
   world.step(:start(who))
   while not world.on_wire.is_empty() { world.step(:deliver(0)) }
   while not world.in_mail.is_empty() { world.step(:collect(0)) }
@@ -228,8 +256,13 @@ test "the same holds through long runs with many restores" {
     }
   }
 
-  var world = World.new(links)
+  var world = World.new(links, each(Pace.all))
   for _ in 0..1500 {
+    if world.pace is :lazy and rng.below(2) == 0 {
+      who = rng.below(3)
+      world.step(if rng.below(2) == 0 { :take_packets(who) } else { :take_pieces(who) })
+    }
+
     choice = u8(rng.below(256))
     world.step(match rng.below(200) {
       0..=39 => :send(choice)
