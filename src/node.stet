@@ -45,6 +45,10 @@ pub unique type Node<State: Owned, Message: Owned + Copy> {
 }
   // A channel is being recorded for just those snapshots whose markers it hasn't brought.
   claim every _, inlet in @inlets { inlet.next.markers + inlet.cuts.size == @recorded }
+  // What's queued stays queued, in its place, until it's taken.
+  claim every pub method except [take_packets] { (old @packets).is_prefix_of(@packets) }
+  claim every pub method except [take_pieces] { (old @pieces).is_prefix_of(@pieces) }
+  claim every pub method { @name == old @name and @run == old @run }
 
 pub fn Node.new(topology: Topology, name: Str, run: Run) -> Node<State, Message>
     fails TopologyError {
@@ -110,11 +114,20 @@ pub fn Node.send(edit self, channel: Channel, take message: Message) fails Chann
   // No snapshot can hold a message up.
   claim fails == not (old @sent).has(channel)
   claim if fails { identical(self, old self) }
+  claim identical(self, Node { ..old self, sent: @sent, packets: @packets })
   claim if succeeds {
     @packets.size == old @packets.size + 1
       and identical(@packets[..old @packets.size], old @packets)
       and identical(@packets[old @packets.size].body, :message(old message))
-      and @packets[old @packets.size].channel == channel
+      and @packets[old @packets.size].is_at(@run, channel, (old @sent)[channel], @recorded)
+  }
+
+  claim if succeeds {
+    @sent.get(channel) is some(count)
+      and count == (old @sent)[channel] + 1
+      and every other: Channel {
+        other == channel or @sent.get(other) == (old @sent).get(other)
+      }
   }
 
   claim if succeeds {
@@ -140,15 +153,52 @@ pub fn Node.receive<State: Owned, Message: Owned + Copy, E>(
   take packet: Packet<Message>,
   local_state: fn() -> State fails E,
 ) -> Message? fails ChannelError | E {
+  spec before = old self
+  spec arrived = old packet
+
   // A message whose turn it is comes straight out, whatever snapshots are under way.
-  claim if (old packet).body is :message(message) and (old self).expects(old packet) {
+  claim if arrived.body is :message(message) and before.expects(arrived) {
     succeeds and identical(result, some(message))
   }
 
-  claim if (old packet).body is :marker and succeeds { result is none }
-  claim (fails ChannelError(_)) == not (old self).expects(old packet)
-  claim if succeeds { @has_moved_past(old packet) }
-  claim if fails { identical(self, old self) }
+  claim if arrived.body is :marker and succeeds { result is none }
+  claim (fails ChannelError(_)) == not before.expects(arrived)
+  claim if succeeds { @has_moved_past(arrived) }
+  claim if fails { identical(self, before) }
+
+  // The other channels keep their places.
+  claim identical(@sent, before.sent)
+  claim every other: Channel {
+    other == arrived.channel or @inlets.get(other)?.next == before.inlets.get(other)?.next
+  }
+
+  // A message queues nothing.
+  claim if arrived.body is :message(_) { identical(self, Node { ..before, inlets: @inlets }) }
+
+  // A snapshot's first marker is passed on, and has the process report. A later one does neither.
+  claim if arrived.body is :marker and succeeds {
+    if arrived.position.markers == before.recorded {
+      @recorded == before.recorded + 1
+        and @has_queued_markers_since(before)
+        and @pieces.size == before.pieces.size + 2
+        and @is_reported_by(@pieces[before.pieces.size])
+    } else {
+      @recorded == before.recorded
+        and identical(@packets, before.packets)
+        and @pieces.size == before.pieces.size + 1
+    }
+  }
+
+  // Every marker has its channel report what was recorded.
+  claim if arrived.body is :marker and succeeds {
+    @pieces.last() is some(piece)
+      and piece.is_channel(
+        @run,
+        arrived.position.markers + 1,
+        arrived.channel,
+        before.inlets[arrived.channel].log,
+      )
+  }
 
   Packet { run, channel, position, body } = take packet
   if run != @run { fail ChannelError.wrong_run(run) }
@@ -177,11 +227,7 @@ pub fn Node.start_snapshot(edit self, take state: State) -> ignorable SnapshotNu
   claim @name == old @name and @run == old @run and identical(@sent, old @sent)
 
   // Each outgoing channel gets a marker, behind all that was sent on it.
-  claim @packets.size == old @packets.size + @sent.size
-  claim identical(@packets[..old @packets.size], old @packets)
-  claim every at, entry in @sent.entry_list() {
-    @packets[old @packets.size + at].is_marker(@run, entry.key, entry.value, old @recorded)
-  }
+  claim @has_queued_markers_since(old self)
 
   // Each incoming channel starts a recording.
   claim every channel: Channel { @inlets.has(channel) == (old @inlets).has(channel) }
@@ -189,6 +235,7 @@ pub fn Node.start_snapshot(edit self, take state: State) -> ignorable SnapshotNu
 
   claim @pieces.size == old @pieces.size + 1 and identical(@pieces[..old @pieces.size], old @pieces)
   claim @pieces[old @pieces.size].is_state(@run, result, @name, old state)
+  claim @is_reported_by(@pieces[old @pieces.size])
 
   for channel, count in @sent {
     position = Position { messages: count, markers: @recorded }
@@ -197,6 +244,11 @@ pub fn Node.start_snapshot(edit self, take state: State) -> ignorable SnapshotNu
 
   var received = Map<Channel, Size>()
   for channel, edit inlet in @inlets {
+    invariant every other, _ in received { (old @inlets).has(other) }
+    invariant every other, was in old @inlets {
+      _rest.has(other) or received.get(other) == was.next.messages
+    }
+
     received[channel] = inlet.next.messages
     inlet.start_recording()
   }
@@ -210,14 +262,14 @@ pub fn Node.start_snapshot(edit self, take state: State) -> ignorable SnapshotNu
 // Removes the packets that are waiting to go out. Carry each to the process packet.channel.to, and
 // keep those of each channel in this order.
 pub fn Node.take_packets(edit self) -> List<Packet<Message>> {
-  claim identical(result, old @packets) and @packets.is_empty()
+  claim identical(result, old @packets) and identical(self, Node { ..old self, packets: [] })
 
   replace(edit @packets, [])
 }
 
 // Removes the pieces that are waiting to go to the collector.
 pub fn Node.take_pieces(edit self) -> List<Piece<State, Message>> {
-  claim identical(result, old @pieces) and @pieces.is_empty()
+  claim identical(result, old @pieces) and identical(self, Node { ..old self, pieces: [] })
 
   replace(edit @pieces, [])
 }
@@ -253,6 +305,27 @@ spec fn Node.queued_on(self, channel: Channel) -> [Message] {
   } else {
     []
   })
+}
+
+// Whether the only packets that have been added are one marker for each outgoing channel.
+spec fn Node.has_queued_markers_since(self, before: Node<State, Message>) -> Bool {
+  @packets.size == before.packets.size + @sent.size
+    and identical(@packets[..before.packets.size], before.packets)
+    and every at, entry in @sent.entry_list() {
+      packet = @packets[before.packets.size + at]
+      packet.body is :marker and packet.is_at(@run, entry.key, entry.value, before.recorded)
+    }
+}
+
+// Whether this is the process's piece of its latest snapshot, with its channels' present counts.
+spec fn Node.is_reported_by(self, piece: Piece<State, Message>) -> Bool {
+  piece.run == @run
+    and piece.number == @recorded
+    and piece.report is :process(report)
+    and report.name == @name
+    and identical(report.sent, @sent)
+    and (every channel, _ in report.received { @inlets.has(channel) })
+    and every channel, inlet in @inlets { report.received.get(channel) == inlet.next.messages }
 }
 
 // Whether this is the very next packet on one of the node's incoming channels.

@@ -41,15 +41,14 @@ pub data Piece<State, Message> { run: Run, number: SnapshotNumber, report: Repor
 Piece<State: Json, Message: Json> is Json
 Piece<State: Bytes<For>, Message: Bytes<For>> is Bytes
 
-internal spec fn Packet.is_marker(
+internal spec fn Packet.is_at(
   self,
   run: Run,
   channel: Channel,
   messages: Int,
   markers: Int,
 ) -> Bool {
-  @body is :marker
-    and @run == run
+  @run == run
     and @channel == channel
     and @position.messages == messages
     and @position.markers == markers
@@ -61,4 +60,18 @@ internal spec fn Piece.is_state(self, run: Run, number: Int, name: Str, state: S
     and @report is :process(report)
     and report.name == name
     and identical(report.state, state)
+}
+
+internal spec fn Piece.is_channel(
+  self,
+  run: Run,
+  number: Int,
+  channel: Channel,
+  in_flight: List<Message>,
+) -> Bool {
+  @run == run
+    and @number == number
+    and @report is :channel(report)
+    and report.channel == channel
+    and identical(report.in_flight, in_flight)
 }
