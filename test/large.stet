@@ -57,9 +57,16 @@ fn many_channels() {
   names = List.filled_by(300, i => "process {i}")
   topology = Topology.mesh(names)
   var nodes = nodes_of(topology)
+
+  // Each channel has delivered one message by the cut, and has another in flight.
   for channel in topology.channels { nodes[channel.from].send(channel, 1) }
+  _ = settle(topology, 1, edit nodes)
+  for channel in topology.channels { nodes[channel.from].send(channel, 2) }
   for _, edit node in nodes { node.start_snapshot(0) }
-  check("busy channels", settle(topology, 1, edit nodes)[0].to_reinject().size, 300 * 299)
+  snapshot = settle(topology, 1, edit nodes)[0]
+  check("busy channels", snapshot.to_reinject().size, 300 * 299)
+  counted = snapshot.channels.count((_, traffic) => traffic.sent == 2 and traffic.received == 1)
+  check("channels with the right counts", counted, 300 * 299)
 }
 
 fn timed<E>(what: Str, work: fn() fails E) fails E {

@@ -3,9 +3,11 @@
 import random
 import snapshots { Channel, Collector, Missing, Node, Packet, Piece, Snapshot, Topology }
 
-const names: List<Text> = ["a", "b", "c"]
+const names: List<Text> = ["a", "b", "c", "d", "e", "f", "g"]
 
-type Who = Int where 0 <= it < 3
+// A system has the first few of those processes. A Who that's past the last of them wraps around.
+type Count = Int where 1 <= it <= 7
+type Who = Int where 0 <= it < 7
 data Link { from: Who, to: Who, is_second: Bool }
 
 // A u8 picks one of the channels, pieces, packets or snapshots that there are at the time.
@@ -33,33 +35,39 @@ type World {
   nodes: List<Node<History, Int>>,
   collector: Collector<History, Int>,
   histories: List<History>,
+  // The histories as they were when this run began.
+  resumed_from: List<History>,
   next_message: Int = 0,
   on_wire: List<Packet<Int>> = [],
   all_packets: List<Packet<Int>> = [],
   in_mail: List<Piece<History, Int>> = [],
   // For each process, the states that it has supplied in this run.
-  supplied: List<List<History>> = [[], [], []],
+  supplied: List<List<History>>,
   // For each snapshot of this run, what the collector hasn't been given.
   missing: Map<Size, Missing> = Map(),
   snapshots: List<Snapshot<History, Int>> = [],
 }
 
-fn World.new(links: [Link], pace: Pace) -> World {
+fn World.new(count: Count, links: [Link], pace: Pace) -> World {
   channels = links.map(link => Channel {
-    from: names[link.from],
-    to: names[link.to],
+    from: names[link.from % count],
+    to: names[link.to % count],
     label: if link.is_second { "second" } else { "" },
   })
 
-  topology = Topology(["a", "b", "c"], Set.of(channels).keys())
+  topology = Topology(names[..count].map(name => name[..]), Set.of(channels).keys())
   World {
     topology,
     pace,
-    nodes: names.map(name => Node.new(topology, name, 1)),
+    nodes: names[..count].map(name => Node.new(topology, name, 1)),
     collector: Collector.new(topology, 1),
-    histories: List.filled(3, History {}),
+    histories: List.filled(count, History {}),
+    resumed_from: List.filled(count, History {}),
+    supplied: List.filled(count, []),
   }
 }
+
+fn World.names(self) -> List<Text> { copy names[..@nodes.size] }
 
 fn index_of(name: Str) -> Int {
   names.find_where(other => other == name) else panic("no {name}")
@@ -80,9 +88,9 @@ fn World.step(edit self, step: Step) {
     :deliver(choice) => if pick(@on_wire.size, choice) is some(at) {
       @deliver(@on_wire[at].channel)
     }
-    :start(who) => @start(who)
-    :take_packets(who) => @take_packets(who)
-    :take_pieces(who) => @take_pieces(who)
+    :start(who) => @start(who % @nodes.size)
+    :take_packets(who) => @take_packets(who % @nodes.size)
+    :take_pieces(who) => @take_pieces(who % @nodes.size)
     :collect(choice) => if pick(@in_mail.size, choice) is some(at) { @collect(at) }
     :misdeliver(choice) => if pick(@all_packets.size, choice) is some(at) { @misdeliver(at) }
     :restore(choice) => if pick(@snapshots.size, choice) is some(at) { @restore(@snapshots[at]) }
@@ -156,7 +164,7 @@ fn World.collect(edit self, at: Int) {
     return
   }
 
-  everything = Missing { processes: names, channels: @topology.channels.keys() }
+  everything = Missing { processes: @names(), channels: @topology.channels.keys() }
   edit missing = @missing.get_or_insert(piece.number, everything)
   match piece.report {
     :process(report) => missing.processes.retain(name => name != report.name)
@@ -175,7 +183,9 @@ fn World.collect(edit self, at: Int) {
 }
 
 fn World.check(self, snapshot: Snapshot<History, Int>) {
-  for who, name in names {
+  expect snapshot.states.keys() == @names()
+  expect snapshot.channels.keys() == @topology.channels.keys()
+  for who, name in @names() {
     expect snapshot.states[name] == @supplied[who][snapshot.number - 1]
   }
 
@@ -187,9 +197,8 @@ fn World.check(self, snapshot: Snapshot<History, Int>) {
 
     // Histories go back past a restore, but the snapshot's counts don't.
     traffic = snapshot.channels[channel]
-    if @run == 1 {
-      expect traffic.sent == sent.size and traffic.received == received.size
-    }
+    earlier = on(channel, @resumed_from[index_of(channel.to)].received).size
+    expect traffic.sent == sent.size - earlier and traffic.received == received.size - earlier
 
     expect on(channel, snapshot.to_reinject()) == snapshot.channels[channel].in_flight
   }
@@ -198,11 +207,12 @@ fn World.check(self, snapshot: Snapshot<History, Int>) {
 // The pieces in the mail outlive the crash, and misdeliver brings back the old packets.
 fn World.restore(edit self, snapshot: Snapshot<History, Int>) {
   @run += 1
-  @nodes = names.map(name => Node.restore(snapshot, name, @run))
-  @histories = names.map(name => snapshot.states[name])
+  @nodes = @names().map(name => Node.restore(snapshot, name, @run))
+  @histories = @names().map(name => snapshot.states[name])
+  @resumed_from = @histories
   @collector = Collector.new(@topology, @run)
   @on_wire.clear()
-  @supplied = [[], [], []]
+  @supplied = List.filled(@nodes.size, [])
   @missing.clear()
 }
 
@@ -211,7 +221,7 @@ fn World.settle(edit self) {
   @pace = :prompt
   @empty_nodes()
   latest = @supplied.map(states => states.size).max() else panic("no processes")
-  for who in 0..3 {
+  for who in 0..@nodes.size {
     while not @on_wire.is_empty() { @step(:deliver(0)) }
     while @supplied[who].size < latest { @step(:start(who)) }
   }
@@ -230,17 +240,18 @@ test "every snapshot is consistent, and every message arrives" (
   links: List<Link>,
   steps: List<Step>,
 ) {
-  var world = World.new(links, each(Pace.all))
+  var world = World.new(each(1, 2, 3, 7), links, each(Pace.all))
   for step in steps { world.step(step) }
   world.settle()
 }
 
 test "one start is enough just when the topology says so" (links: List<Link>, who: Who) {
-  var world = World.new(links, :prompt)
+  count = each(1, 2, 3, 7)
+  var world = World.new(count, links, :prompt)
   world.step(:start(who))
   while not world.on_wire.is_empty() { world.step(:deliver(0)) }
   while not world.in_mail.is_empty() { world.step(:collect(0)) }
-  unreached = world.topology.unreached_from([names[who]])
+  unreached = world.topology.unreached_from([names[who % count]])
   match world.collector.progress(1) {
     :closed => expect unreached.is_empty()
     :waiting(missing) => expect not unreached.is_empty() and missing.processes == unreached
@@ -248,18 +259,11 @@ test "one start is enough just when the topology says so" (links: List<Link>, wh
 }
 
 // Generated lists are seldom long enough to finish a snapshot and then restore it.
-test "the same holds through long runs with many restores" {
-  var rng = random.new(each(1..=20)), links = [Link { from: 0, to: 0, is_second: true }].list()
-  for from in 0..3 {
-    for to in 0..3 {
-      if from != to { links.push(Link { from, to, is_second: false }) }
-    }
-  }
-
-  var world = World.new(links, each(Pace.all))
-  for _ in 0..1500 {
+fn long_run(count: Count, links: [Link], seed: Int, steps: Size) {
+  var rng = random.new(seed), world = World.new(count, links, each(Pace.all))
+  for _ in 0..steps {
     if world.pace is :lazy and rng.below(2) == 0 {
-      who = rng.below(3)
+      who = rng.below(count)
       world.step(if rng.below(2) == 0 { :take_packets(who) } else { :take_pieces(who) })
     }
 
@@ -267,7 +271,7 @@ test "the same holds through long runs with many restores" {
     world.step(match rng.below(200) {
       0..=39 => :send(choice)
       40..=109 => :deliver(choice)
-      110..=117 => :start(rng.below(3))
+      110..=117 => :start(rng.below(count))
       118..=179 => :collect(choice)
       180..=197 => :misdeliver(choice)
       else => :restore(choice)
@@ -276,4 +280,26 @@ test "the same holds through long runs with many restores" {
 
   world.settle()
   expect world.run > 2 and world.snapshots.any(snapshot => not snapshot.to_reinject().is_empty())
+  expect world.snapshots.any(snapshot => {
+    snapshot.run > 1 and snapshot.channels.any((_, traffic) => traffic.received > 0)
+  })
+}
+
+test "the same holds through long runs with many restores" {
+  var links = [Link { from: 0, to: 0, is_second: true }].list()
+  for from in 0..3 {
+    for to in 0..3 {
+      if from != to { links.push(Link { from, to, is_second: false }) }
+    }
+  }
+
+  long_run(3, links, seed: each(1..=20), steps: 1500)
+}
+
+test "the same holds on larger rings, with a second channel and a shortcut" {
+  count = each(4..=7)
+  var links = List.filled_by(count, from => Link { from, to: (from + 1) % count, is_second: false })
+  links.push(Link { from: 0, to: 1, is_second: true })
+  links.push(Link { from: 3, to: 1, is_second: true })
+  long_run(count, links, seed: each(1..=4), steps: 2000)
 }
