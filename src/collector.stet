@@ -1,5 +1,5 @@
 // Gathers the pieces of a run's snapshots, and gives out each snapshot once it's complete.
-import ./snapshot { Mismatch, Reports, Snapshot, assemble }
+import ./snapshot { Mismatch, Reports, Snapshot, adds_up, assemble }
 import ./topology { Channel, Topology }
 import ./wire { ChannelReport, Piece, ProcessReport, Report, Run, SnapshotNumber }
 
@@ -61,16 +61,26 @@ pub fn Collector.add(edit self, take piece: Piece<State, Message>) -> Snapshot<S
   claim if succeeds { (result is not none) == before.is_completed_by(added) }
   claim if fails Mismatch(_) { before.is_completed_by(added) }
 
+  // It's a Mismatch just when they disagree about a channel, even one that the topology lacks.
+  claim if fails Mismatch(found) { not before.agrees_with(added, found.channel) }
+  claim if succeeds and result is not none {
+    every channel: Channel { before.agrees_with(added, channel) }
+  }
+
   // It holds what they reported for that snapshot.
   claim if succeeds and result is some(snapshot) {
     snapshot.run == @run
       and snapshot.number == added.number
       and identical(snapshot.topology, @topology)
       and (every name, state in snapshot.states {
-        identical(some(state), before.state_with(added, added.number, name))
+        identical(some(state), before.process_with(added, added.number, name)?.state)
       })
       and every channel, traffic in snapshot.channels {
         identical(some(traffic.in_flight), before.in_flight_with(added, added.number, channel))
+          and before.process_with(added, added.number, channel.from)?.sent.get(channel)
+            == traffic.sent
+          and before.process_with(added, added.number, channel.to)?.received.get(channel)
+            == traffic.received
       }
   }
 
@@ -82,7 +92,7 @@ pub fn Collector.add(edit self, take piece: Piece<State, Message>) -> Snapshot<S
       } else {
         @is_closed(number) == before.is_closed(number)
           and (every name: Text {
-            identical(@state(number, name), before.state_with(added, number, name))
+            identical(@process(number, name), before.process_with(added, number, name))
           })
           and every channel: Channel {
             identical(@in_flight(number, channel), before.in_flight_with(added, number, channel))
@@ -113,7 +123,7 @@ pub fn Collector.progress(self, number: SnapshotNumber) -> Progress {
   claim if result is :waiting(missing) {
     (every name: Text {
       missing.processes.has(name)
-        == (@topology.processes.has(name) and @state(number, name) is none)
+        == (@topology.processes.has(name) and @process(number, name) is none)
     })
       and every channel: Channel {
         missing.channels.has(channel)
@@ -215,10 +225,13 @@ proof fn same_size_means_same_keys<K: Exact>(part: [K], whole: [K]) {
 // The claims above are written in these terms. The first two say what the collector holds, and the
 // others what it would hold with one more piece.
 
-internal spec fn Collector.state(self, number: SnapshotNumber, name: Str) -> State? {
+internal spec fn Collector.process(
+  self,
+  number: SnapshotNumber,
+  name: Str,
+) -> ProcessReport<State>? {
   reports = try @open.get(number)
-  report = try reports.processes.get(name)
-  some(report.state)
+  reports.processes.get(name)
 }
 
 internal spec fn Collector.in_flight(
@@ -230,17 +243,17 @@ internal spec fn Collector.in_flight(
   reports.channels.get(channel)
 }
 
-spec fn Collector.state_with(
+spec fn Collector.process_with(
   self,
   piece: Piece<State, Message>,
   number: SnapshotNumber,
   name: Str,
-) -> State? {
+) -> ProcessReport<State>? {
   if piece.number == number and piece.report is :process(report) and report.name == name {
-    return some(report.state)
+    return some(report)
   }
 
-  @state(number, name)
+  @process(number, name)
 }
 
 spec fn Collector.in_flight_with(
@@ -259,15 +272,30 @@ spec fn Collector.in_flight_with(
 spec fn Collector.wants(self, piece: Piece<State, Message>) -> Bool {
   piece.run == @run and not @is_closed(piece.number) and match piece.report {
     :process(report) =>
-      @topology.processes.has(report.name) and @state(piece.number, report.name) is none
+      @topology.processes.has(report.name) and @process(piece.number, report.name) is none
     :channel(report) =>
       @topology.channels.has(report.channel) and @in_flight(piece.number, report.channel) is none
   }
 }
 
 spec fn Collector.is_completed_by(self, piece: Piece<State, Message>) -> Bool {
-  (every name in @topology.processes { @state_with(piece, piece.number, name) is not none })
+  (every name in @topology.processes { @process_with(piece, piece.number, name) is not none })
     and every channel in @topology.channels {
       @in_flight_with(piece, piece.number, channel) is not none
     }
+}
+
+spec fn Collector.agrees_with(self, piece: Piece<State, Message>, channel: Channel) -> Bool {
+  if not @topology.channels.has(channel) {
+    return every name: Text {
+      if @process_with(piece, piece.number, name) is some(report) { not report.mentions(channel) }
+    }
+  }
+
+  adds_up(
+    channel,
+    @process_with(piece, piece.number, channel.from),
+    @process_with(piece, piece.number, channel.to),
+    @in_flight_with(piece, piece.number, channel),
+  )
 }

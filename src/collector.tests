@@ -97,6 +97,42 @@ test "a collector that doesn't know of a channel can't leave it out" {
   expect add_all(edit collector, pieces) fails Mismatch { channel: ba }
 }
 
+// Takes a snapshot of two processes that may have been given different topologies, and returns
+// their pieces, along with an empty report for each channel that the collector is waiting for.
+fn pieces_given(
+  for_a: Topology,
+  for_b: Topology,
+  for_collector: Topology,
+) -> List<Piece<Int, Text>> {
+  var a = Node<Int, Text>.new(for_a, "a", 1), b = Node<Int, Text>.new(for_b, "b", 1)
+  a.start_snapshot(0)
+  b.start_snapshot(0)
+  var pieces = a.take_pieces() + b.take_pieces()
+  for channel in for_collector.channels {
+    report = ChannelReport<Text> { channel, in_flight: [] }
+    pieces.push(Piece { run: 1, number: 1, report: :channel(report) })
+  }
+
+  pieces
+}
+
+test "a channel is a mismatch unless the collector and both of its ends know of it, or none do" {
+  known = each(0..8)  // One bit for each of the three.
+  topologies = List.filled_by(3, who => {
+    if ((known >> who) & 1) == 1 { pair() } else { Topology(["a", "b"], [ab]) }
+  })
+
+  var collector = Collector<Int, Text>.new(topologies[2], 1)
+  pieces = pieces_given(topologies[0], topologies[1], topologies[2])
+  if known == 0 or known == 7 {
+    expect add_all(edit collector, pieces).size == 1
+  } else {
+    expect add_all(edit collector, pieces) fails Mismatch { channel: ba }
+  }
+
+  expect collector.progress(1) == :closed
+}
+
 test "a process with no channels is a whole system" {
   alone = Topology(["a"], [])
   var a = Node<Int, Text>.new(alone, "a", 1), collector = Collector<Int, Text>.new(alone, 1)

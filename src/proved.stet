@@ -221,11 +221,11 @@ spec fn History.explains_piece(self, piece: Piece<Counts, Int>) -> Bool {
 }
 
 spec fn History.explains_collector(self, collector: Collector<Counts, Int>) -> Bool {
-  (if collector.state(@number, @channel.from) is some(state) {
-    @explains_state(@channel.from, state)
+  (if collector.process(@number, @channel.from) is some(report) {
+    @explains_state(@channel.from, report.state)
   })
-    and (if collector.state(@number, @channel.to) is some(state) {
-      @explains_state(@channel.to, state)
+    and (if collector.process(@number, @channel.to) is some(report) {
+      @explains_state(@channel.to, report.state)
     })
     and if collector.in_flight(@number, @channel) is some(messages) {
       @explains_in_flight(messages)

@@ -53,6 +53,28 @@ internal spec fn Reports.cover(self, topology: Topology) -> Bool {
     and every channel in topology.channels { @channels.has(channel) }
 }
 
+// Whether a snapshot that's made of these reports would account for all of a channel's messages.
+spec fn Reports.agree_on(self, topology: Topology, channel: Channel) -> Bool {
+  if not topology.channels.has(channel) {
+    return every _, report in @processes { not report.mentions(channel) }
+  }
+
+  adds_up(channel, @processes.get(channel.from), @processes.get(channel.to), @channels.get(channel))
+}
+
+// Whether both ends counted the channel's messages, and those in flight make up the difference.
+internal spec fn adds_up<State, Message>(
+  channel: Channel,
+  sender: ProcessReport<State>?,
+  receiver: ProcessReport<State>?,
+  in_flight: List<Message>?,
+) -> Bool {
+  sender?.sent.get(channel) is some(sent)
+    and receiver?.received.get(channel) is some(received)
+    and in_flight is some(messages)
+    and sent == received + messages.size
+}
+
 // The reports disagree about this channel, so they don't come from one cut. Either a node was given
 // a different topology, or a run's number was used again.
 pub data Mismatch { channel: Channel }
@@ -82,7 +104,15 @@ internal fn assemble<State: Owned, Message: Owned>(
   claim if succeeds {
     every channel, traffic in result.channels {
       identical(traffic.in_flight, (old reports).channels[channel])
+        and (old reports).processes[channel.from].sent.get(channel) == traffic.sent
+        and (old reports).processes[channel.to].received.get(channel) == traffic.received
     }
+  }
+
+  // It fails just when they disagree about a channel, and then it names one.
+  claim if fails Mismatch(found) { not (old reports).agree_on(topology, found.channel) }
+  claim if succeeds {
+    every channel: Channel { (old reports).agree_on(topology, channel) }
   }
 
   for _, report in reports.processes { check_channels_known(topology, report) }
@@ -99,6 +129,8 @@ internal fn assemble<State: Owned, Message: Owned>(
 
     invariant every other, traffic in channels {
       identical(some(traffic.in_flight), (old reports).channels.get(other))
+        and reports.processes.get(other.from)?.sent.get(other) == traffic.sent
+        and reports.processes.get(other.to)?.received.get(other) == traffic.received
     }
 
     sent = reports.processes[channel.from].sent.get(channel) else fail Mismatch { channel }
@@ -106,6 +138,12 @@ internal fn assemble<State: Owned, Message: Owned>(
     in_flight = reports.channels.swap_remove(channel) else panic("a channel hasn't reported")
     if sent != received + in_flight.size { fail Mismatch { channel } }
     channels[channel] = Traffic { sent, received, in_flight }
+  }
+
+  prove every channel in topology.channels { channels.has(channel) }
+  prove every channel, _ in channels { (old reports).agree_on(topology, channel) }
+  prove every channel: Channel { (old reports).agree_on(topology, channel) } by {
+    cases topology.channels.has(channel)
   }
 
   var states = Map<Text, State>()
@@ -131,6 +169,16 @@ internal fn assemble<State: Owned, Message: Owned>(
 
 // If a process has a channel that the topology lacks, the snapshot would leave out its messages.
 fn check_channels_known<State>(topology: Topology, report: ProcessReport<State>) fails Mismatch {
+  claim if fails Mismatch(found) {
+    report.mentions(found.channel) and not topology.channels.has(found.channel)
+  }
+
+  claim if succeeds {
+    every channel: Channel {
+      if report.mentions(channel) { topology.channels.has(channel) }
+    }
+  }
+
   for channel, _ in report.sent {
     if not topology.channels.has(channel) { fail Mismatch { channel } }
   }

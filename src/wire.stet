@@ -41,6 +41,10 @@ pub data Piece<State, Message> { run: Run, number: SnapshotNumber, report: Repor
 Piece<State: Json, Message: Json> is Json
 Piece<State: Bytes<For>, Message: Bytes<For>> is Bytes
 
+internal spec fn ProcessReport.mentions(self, channel: Channel) -> Bool {
+  @sent.has(channel) or @received.has(channel)
+}
+
 internal spec fn Packet.is_at(
   self,
   run: Run,
