@@ -1,13 +1,14 @@
 // The main theorem, about a whole system of real nodes and a real collector. Nothing here is part
 // of the package that users import.
 //
-// It watches any one channel and any one snapshot, so it holds for all of them. Each process's
-// state is how many messages it has sent and received on that channel.
+// It watches any one channel and any one snapshot, so it holds for all of them. The channel needn't
+// be in the topology, since a Mismatch can name one that isn't. Each process's state is how many
+// messages it has sent and received on that channel.
 import ./collector { Collector }
 import ./node { Node }
-import ./snapshot { Snapshot }
+import ./snapshot { Mismatch, Snapshot }
 import ./topology { Channel, Topology }
-import ./wire { Packet, Piece, SnapshotNumber }
+import ./wire { Packet, Piece, ProcessReport, SnapshotNumber }
 
 pub data Counts { sent: Size, received: Size }
 
@@ -24,6 +25,7 @@ pub type Step =
 // What the processes at the two ends of the watched channel saw.
 pub data History {
   channel: Channel,
+  is_in_topology: Bool,
   number: SnapshotNumber,
   sent: List<Int> = [],
   received: List<Int> = [],
@@ -31,7 +33,10 @@ pub data History {
   received_at_cut: Size? = none,
 }
 
-pub data Outcome { history: History, snapshot: Snapshot<Counts, Int>? }
+// What became of the watched snapshot. It's `mismatched` if the watched channel was blamed.
+pub type Verdict = pending | complete(Snapshot<Counts, Int>) | mismatched
+
+pub data Outcome { history: History, verdict: Verdict }
 
 pub fn run_system(
   topology: Topology,
@@ -39,15 +44,17 @@ pub fn run_system(
   number: SnapshotNumber,
   steps: [Step],
 ) -> Outcome {
-  require topology.channels.has(channel)
-
   // Messages arrive once each, and in order.
   claim result.history.received.is_prefix_of(result.history.sent)
-  claim if result.snapshot is some(snapshot) {
+  claim if result.verdict is :complete(snapshot) and topology.channels.has(channel) {
     is_consistent(snapshot, channel, result.history.sent)
   }
 
-  var history = History { channel, number }, found: Snapshot<Counts, Int>? = none
+  // The pieces that real nodes make always fit together.
+  claim result.verdict is not :mismatched
+
+  var history = History { channel, is_in_topology: topology.channels.has(channel), number }
+  var verdict = Verdict.pending
   var nodes = Map<Text, Node<Counts, Int>>(), collector = Collector<Counts, Int>.new(topology, 1)
   var packets = List<Packet<Int>>(), pieces = List<Piece<Counts, Int>>()
   for name in topology.processes {
@@ -59,11 +66,12 @@ pub fn run_system(
   for step in steps {
     // The prover can find some of these itself, but together they're the whole argument.
     invariant history.channel == channel and history.number == number and history.is_sound()
+    invariant history.is_in_topology == topology.channels.has(channel)
     invariant every key, node in nodes { node.name == key and history.explains_node(node) }
     invariant every packet in packets { history.explains_packet(packet) }
     invariant every piece in pieces { history.explains_piece(piece) }
-    invariant history.explains_collector(collector) and collector.topology.channels.has(channel)
-    invariant if found is some(snapshot) { is_consistent(snapshot, channel, history.sent) }
+    invariant history.explains_collector(collector)
+    invariant history.explains_verdict(verdict)
 
     match step {
       :send(name, on, message) => if edit nodes.get(name) is some(node) {
@@ -77,24 +85,26 @@ pub fn run_system(
         carry(edit node, edit packets, edit pieces, history)
       }
       :collect(at) => if at < pieces.size
-          and collect(edit collector, pieces[at], history) is some(snapshot) {
-        found = snapshot
+          and collect(edit collector, pieces[at], history) is some(reached) {
+        verdict = reached
       }
       :abandon(through) => collector.abandon_through(through)
     }
   }
 
-  Outcome { history, snapshot: found }
+  Outcome { history, verdict }
 }
 
 // By the two ends' own states, nothing was received that wasn't sent, and the messages in flight
-// are the rest of those that were sent, once each and in order.
+// are the rest of those that were sent, once each and in order. The channel's counts say the same.
 spec fn is_consistent(snapshot: Snapshot<Counts, Int>, channel: Channel, sent: [Int]) -> Bool {
   snapshot.states.get(channel.from) is some(sender)
     and snapshot.states.get(channel.to) is some(receiver)
     and snapshot.channels.get(channel) is some(traffic)
     and receiver.received <= sender.sent <= sent.size
     and traffic.in_flight == sent[receiver.received..sender.sent]
+    and traffic.sent == sender.sent
+    and traffic.received == receiver.received
 }
 
 // These use a node as a process would, and write down what happens on the watched channel.
@@ -154,27 +164,35 @@ fn collect(
   edit collector: Collector<Counts, Int>,
   piece: Piece<Counts, Int>,
   history: History,
-) -> Snapshot<Counts, Int>? {
+) -> Verdict? {
   proved require history.explains_collector(collector) and history.explains_piece(piece)
-  proved require collector.topology.channels.has(history.channel)
-  claim history.explains_collector(collector) and collector.topology.channels.has(history.channel)
-  claim if result is some(snapshot) { is_consistent(snapshot, history.channel, history.sent) }
+  claim history.explains_collector(collector)
+  claim if result is some(verdict) { history.explains_verdict(verdict) }
 
-  snapshot = try (collector.add(piece) catch _ { return none })
-  if snapshot.number == history.number { snapshot } else { none }
+  completed = collector.add(piece) catch problem {
+    is_blamed = problem is Mismatch(mismatch) and mismatch.channel == history.channel
+    return if is_blamed and piece.number == history.number { :mismatched } else { none }
+  }
+
+  snapshot = try completed
+  if snapshot.number == history.number { :complete(snapshot) } else { none }
 }
+
+fn History.is_sender(self, name: Str) -> Bool { @is_in_topology and name == @channel.from }
+
+fn History.is_receiver(self, name: Str) -> Bool { @is_in_topology and name == @channel.to }
 
 // A process knows only about its own end of the channel.
 fn History.state_of(self, name: Str) -> Counts {
   Counts {
-    sent: if name == @channel.from { @sent.size } else { 0 },
-    received: if name == @channel.to { @received.size } else { 0 },
+    sent: if @is_sender(name) { @sent.size } else { 0 },
+    received: if @is_receiver(name) { @received.size } else { 0 },
   }
 }
 
 fn History.note_cut(edit self, name: Str) {
-  if name == @channel.from { @sent_at_cut = @sent.size }
-  if name == @channel.to { @received_at_cut = @received.size }
+  if @is_sender(name) { @sent_at_cut = @sent.size }
+  if @is_receiver(name) { @received_at_cut = @received.size }
 }
 
 // The invariant is that the history explains all that there is in the system.
@@ -184,6 +202,7 @@ spec fn History.is_sound(self) -> Bool { @received.is_prefix_of(@sent) }
 // The history only grows, and only at the end of the channel where the named process is.
 spec fn History.follows(self, before: History, name: Str) -> Bool {
   @channel == before.channel
+    and @is_in_topology == before.is_in_topology
     and @number == before.number
     and before.sent.is_prefix_of(@sent)
     and (before.sent_at_cut is none or @sent_at_cut == before.sent_at_cut)
@@ -201,9 +220,18 @@ spec fn History.explains_packet(self, packet: Packet<Int>) -> Bool {
   }
 }
 
-spec fn History.explains_state(self, name: Str, state: Counts) -> Bool {
-  (name != @channel.from or @sent_at_cut == state.sent)
-    and (name != @channel.to or @received_at_cut == state.received)
+spec fn History.explains_report(self, name: Str, report: ProcessReport<Counts>) -> Bool {
+  (if @is_sender(name) {
+    @sent_at_cut == report.state.sent and report.sent.get(@channel) == report.state.sent
+  } else {
+    not report.sent.has(@channel)
+  })
+    and if @is_receiver(name) {
+      @received_at_cut == report.state.received
+        and report.received.get(@channel) == report.state.received
+    } else {
+      not report.received.has(@channel)
+    }
 }
 
 spec fn History.explains_in_flight(self, in_flight: [Int]) -> Bool {
@@ -215,21 +243,27 @@ spec fn History.explains_in_flight(self, in_flight: [Int]) -> Bool {
 
 spec fn History.explains_piece(self, piece: Piece<Counts, Int>) -> Bool {
   piece.number != @number or match piece.report {
-    :process(report) => @explains_state(report.name, report.state)
+    :process(report) => @explains_report(report.name, report)
     :channel(report) => report.channel != @channel or @explains_in_flight(report.in_flight)
   }
 }
 
 spec fn History.explains_collector(self, collector: Collector<Counts, Int>) -> Bool {
-  (if collector.process(@number, @channel.from) is some(report) {
-    @explains_state(@channel.from, report.state)
-  })
-    and (if collector.process(@number, @channel.to) is some(report) {
-      @explains_state(@channel.to, report.state)
+  collector.topology.channels.has(@channel) == @is_in_topology
+    and (every name: Text {
+      if collector.process(@number, name) is some(report) { @explains_report(name, report) }
     })
     and if collector.in_flight(@number, @channel) is some(messages) {
       @explains_in_flight(messages)
     }
+}
+
+spec fn History.explains_verdict(self, verdict: Verdict) -> Bool {
+  match verdict {
+    :pending => true
+    :complete(snapshot) => not @is_in_topology or is_consistent(snapshot, @channel, @sent)
+    :mismatched => false
+  }
 }
 
 spec fn History.explains_node(self, node: Node<Counts, Int>) -> Bool {
@@ -240,15 +274,15 @@ spec fn History.explains_node(self, node: Node<Counts, Int>) -> Bool {
 }
 
 spec fn History.explains_sender(self, node: Node<Counts, Int>) -> Bool {
-  count = node.sent.get(@channel) else return node.name != @channel.from
-  node.name == @channel.from
+  count = node.sent.get(@channel) else return not @is_sender(node.name)
+  @is_sender(node.name)
     and count == @sent.size
     and (@sent_at_cut is none) == (node.recorded < @number)
 }
 
 spec fn History.explains_receiver(self, node: Node<Counts, Int>) -> Bool {
-  inlet = node.inlets.get(@channel) else return node.name != @channel.to
-  node.name == @channel.to
+  inlet = node.inlets.get(@channel) else return not @is_receiver(node.name)
+  @is_receiver(node.name)
     and inlet.next.messages == @received.size
     and inlet.log == @received[@received.size - inlet.log.size..]
     and (@received_at_cut is none) == (node.recorded < @number)

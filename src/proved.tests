@@ -20,5 +20,5 @@ test "the theorem's system can finish a snapshot that has a message in flight" {
   ])
 
   expect outcome.history.received == [10, 20, 30]
-  expect outcome.snapshot?.channels[channel].in_flight == [20]
+  expect outcome.verdict is :complete(snapshot) and snapshot.channels[channel].in_flight == [20]
 }
