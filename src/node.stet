@@ -81,11 +81,25 @@ pub fn Node.restore(snapshot: Snapshot<State, Message>, name: Str, run: Run) -> 
     }
   }
 
+  // It's just like a new node that has sent those messages.
+  claim if succeeds { result.has_only_reinjected(snapshot) }
+  claim if succeeds {
+    every channel, count in result.sent { snapshot.channels.get(channel)?.in_flight.size == count }
+  }
+
   if run == snapshot.run { fail RunReused { run } }
 
   var node = Node<State, Message>.new(snapshot.topology, name, run)
   for channel, traffic in snapshot.channels {
-    invariant node.name == name and node.run == run
+    invariant node.name == name and node.run == run and node.has_only_reinjected(snapshot)
+    invariant every other, count in node.sent {
+      if _rest.has(other) {
+        count == 0
+      } else {
+        snapshot.channels.get(other)?.in_flight.size == count
+      }
+    }
+
     invariant every other, cut in snapshot.channels {
       identical(
         node.queued_on(other),
@@ -96,7 +110,12 @@ pub fn Node.restore(snapshot: Snapshot<State, Message>, name: Str, run: Run) -> 
     if channel.from != name { continue }
     spec before = node
     for at, message in traffic.in_flight {
-      invariant node.name == name and node.run == run
+      invariant node.name == name and node.run == run and node.has_only_reinjected(snapshot)
+      invariant node.sent.get(channel) == at
+      invariant every other: Channel {
+        other == channel or node.sent.get(other) == before.sent.get(other)
+      }
+
       invariant identical(node.queued_on(channel), traffic.in_flight[..at])
       invariant every other: Channel {
         other == channel or identical(node.queued_on(other), before.queued_on(other))
@@ -287,15 +306,31 @@ fn check_turn(channel: Channel, position: Position, expected: Position) fails Ch
 internal spec fn Node.is_new(self, topology: Topology, name: Str, run: Run) -> Bool {
   @name == name
     and @run == run
-    and @recorded == 0
     and @packets.is_empty()
-    and @pieces.is_empty()
     and (every _, count in @sent { count == 0 })
+    and @has_only_sent(topology)
+}
+
+// Whether it has its own channels of the topology, and hasn't received or recorded anything.
+spec fn Node.has_only_sent(self, topology: Topology) -> Bool {
+  @recorded == 0
+    and @pieces.is_empty()
     and (every _, inlet in @inlets { inlet.next == Position {} })
     and every channel: Channel {
-      @sent.has(channel) == (topology.channels.has(channel) and channel.from == name)
-        and @inlets.has(channel) == (topology.channels.has(channel) and channel.to == name)
+      @sent.has(channel) == (topology.channels.has(channel) and channel.from == @name)
+        and @inlets.has(channel) == (topology.channels.has(channel) and channel.to == @name)
     }
+}
+
+// Whether, besides that, each of its packets is a message that was in flight, at its own position.
+spec fn Node.has_only_reinjected(self, snapshot: Snapshot<State, Message>) -> Bool {
+  @has_only_sent(snapshot.topology) and every packet in @packets {
+    packet.run == @run
+      and packet.position.markers == 0
+      and packet.body is :message(message)
+      and snapshot.channels.get(packet.channel) is some(traffic)
+      and identical(traffic.in_flight.get(packet.position.messages), some(message))
+  }
 }
 
 // The messages for one channel that take_packets would return, in order.
