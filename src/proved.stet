@@ -8,12 +8,16 @@ import ./collector { Collector }
 import ./node { Node }
 import ./snapshot { Mismatch, Snapshot }
 import ./topology { Channel, Topology }
-import ./wire { Packet, Piece, ProcessReport, SnapshotNumber }
+import ./wire { Packet, Piece, ProcessReport, Run, SnapshotNumber }
 
 pub data Counts { sent: Size, received: Size }
 
+// A run starts with new nodes, or with nodes that are restored from any snapshot at all.
+pub type Origin = fresh(Topology) | restored(Snapshot<Counts, Int>)
+
 // A step can pick any packet or piece that has been made so far, so the network may lose, delay,
-// repeat, reorder or misroute them as it likes.
+// repeat, reorder or misroute them as it likes. It may also have any packet or piece of another
+// run.
 pub type Step =
   | send(name: Text, channel: Channel, message: Int)
   | start(name: Text)
@@ -21,9 +25,12 @@ pub type Step =
   | carry(name: Text)
   | collect(piece: Size)
   | abandon(SnapshotNumber)
+  | stray_packet(Packet<Int>)
+  | stray_piece(Piece<Counts, Int>)
 
 // What the processes at the two ends of the watched channel saw.
 pub data History {
+  run: Run,
   channel: Channel,
   is_in_topology: Bool,
   number: SnapshotNumber,
@@ -39,34 +46,41 @@ pub type Verdict = pending | complete(Snapshot<Counts, Int>) | mismatched
 pub data Outcome { history: History, verdict: Verdict }
 
 pub fn run_system(
-  topology: Topology,
+  origin: Origin,
+  run: Run,
   channel: Channel,
   number: SnapshotNumber,
   steps: [Step],
 ) -> Outcome {
-  // Messages arrive once each, and in order.
+  require not (origin is :restored(snapshot) and snapshot.run == run)
+
+  // Messages arrive once each and in order, starting with those that a restore put back.
   claim result.history.received.is_prefix_of(result.history.sent)
-  claim if result.verdict is :complete(snapshot) and topology.channels.has(channel) {
+  claim origin.in_flight(channel).is_prefix_of(result.history.sent)
+  claim if result.verdict is :complete(snapshot) and origin.topology().channels.has(channel) {
     is_consistent(snapshot, channel, result.history.sent)
   }
 
   // The pieces that real nodes make always fit together.
   claim result.verdict is not :mismatched
 
-  var history = History { channel, is_in_topology: topology.channels.has(channel), number }
+  topology = origin.topology()
+  is_in_topology = topology.channels.has(channel)
+  var history = History { run, channel, is_in_topology, number, sent: origin.in_flight(channel) }
   var verdict = Verdict.pending
-  var nodes = Map<Text, Node<Counts, Int>>(), collector = Collector<Counts, Int>.new(topology, 1)
+  var nodes = Map<Text, Node<Counts, Int>>(), collector = Collector<Counts, Int>.new(topology, run)
   var packets = List<Packet<Int>>(), pieces = List<Piece<Counts, Int>>()
   for name in topology.processes {
-    invariant every _, node in nodes { history.explains_node(node) }
+    invariant every key, node in nodes { node.name == key and history.explains_node(node) }
 
-    nodes[name] = Node<Counts, Int>.new(topology, name, 1) catch _ { panic("it's in the topology") }
+    nodes[name] = origin.node(name, run) catch _ { panic("it's in the topology") }
   }
 
   for step in steps {
     // The prover can find some of these itself, but together they're the whole argument.
     invariant history.channel == channel and history.number == number and history.is_sound()
-    invariant history.is_in_topology == topology.channels.has(channel)
+    invariant history.run == run and history.is_in_topology == is_in_topology
+    invariant origin.in_flight(channel).is_prefix_of(history.sent)
     invariant every key, node in nodes { node.name == key and history.explains_node(node) }
     invariant every packet in packets { history.explains_packet(packet) }
     invariant every piece in pieces { history.explains_piece(piece) }
@@ -89,6 +103,8 @@ pub fn run_system(
         verdict = reached
       }
       :abandon(through) => collector.abandon_through(through)
+      :stray_packet(packet) => if packet.run != run { packets.push(packet) }
+      :stray_piece(piece) => if piece.run != run { pieces.push(piece) }
     }
   }
 
@@ -105,6 +121,28 @@ spec fn is_consistent(snapshot: Snapshot<Counts, Int>, channel: Channel, sent: [
     and traffic.in_flight == sent[receiver.received..sender.sent]
     and traffic.sent == sender.sent
     and traffic.received == receiver.received
+}
+
+fn Origin.topology(self) -> Topology {
+  match self {
+    :fresh(topology) => topology
+    :restored(snapshot) => snapshot.topology
+  }
+}
+
+fn Origin.in_flight(self, channel: Channel) -> List<Int> {
+  if self is :restored(snapshot) and snapshot.channels.get(channel) is some(traffic) {
+    traffic.in_flight
+  } else {
+    []
+  }
+}
+
+fn Origin.node(self, name: Str, run: Run) -> Node<Counts, Int> {
+  match self {
+    :fresh(topology) => Node.new(topology, name, run)
+    :restored(snapshot) => Node.restore(snapshot, name, run)
+  }
 }
 
 // These use a node as a process would, and write down what happens on the watched channel.
@@ -201,7 +239,8 @@ spec fn History.is_sound(self) -> Bool { @received.is_prefix_of(@sent) }
 
 // The history only grows, and only at the end of the channel where the named process is.
 spec fn History.follows(self, before: History, name: Str) -> Bool {
-  @channel == before.channel
+  @run == before.run
+    and @channel == before.channel
     and @is_in_topology == before.is_in_topology
     and @number == before.number
     and before.sent.is_prefix_of(@sent)
@@ -213,7 +252,7 @@ spec fn History.follows(self, before: History, name: Str) -> Bool {
 }
 
 spec fn History.explains_packet(self, packet: Packet<Int>) -> Bool {
-  packet.channel != @channel or match packet.body {
+  packet.run != @run or packet.channel != @channel or match packet.body {
     :message(message) =>
       packet.position.messages < @sent.size and @sent[packet.position.messages] == message
     :marker => packet.position.markers + 1 != @number or @sent_at_cut == packet.position.messages
@@ -242,14 +281,15 @@ spec fn History.explains_in_flight(self, in_flight: [Int]) -> Bool {
 }
 
 spec fn History.explains_piece(self, piece: Piece<Counts, Int>) -> Bool {
-  piece.number != @number or match piece.report {
+  piece.run != @run or piece.number != @number or match piece.report {
     :process(report) => @explains_report(report.name, report)
     :channel(report) => report.channel != @channel or @explains_in_flight(report.in_flight)
   }
 }
 
 spec fn History.explains_collector(self, collector: Collector<Counts, Int>) -> Bool {
-  collector.topology.channels.has(@channel) == @is_in_topology
+  collector.run == @run
+    and collector.topology.channels.has(@channel) == @is_in_topology
     and (every name: Text {
       if collector.process(@number, name) is some(report) { @explains_report(name, report) }
     })
@@ -267,7 +307,8 @@ spec fn History.explains_verdict(self, verdict: Verdict) -> Bool {
 }
 
 spec fn History.explains_node(self, node: Node<Counts, Int>) -> Bool {
-  @explains_sender(node)
+  node.run == @run
+    and @explains_sender(node)
     and @explains_receiver(node)
     and (every packet in node.packets { @explains_packet(packet) })
     and every piece in node.pieces { @explains_piece(piece) }
