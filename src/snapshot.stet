@@ -29,12 +29,36 @@ pub Snapshot<State: Bytes<For> + Owned, Message: Bytes<For> + Owned> is Bytes
 // Lists the messages that were in flight, which a restored system has to deliver before any others.
 // Those of each channel are in the order that they were sent. Node.restore sends them for you.
 pub fn Snapshot.to_reinject<State: Owned, Message: Owned + Copy>(self) -> List<(Channel, Message)> {
+  // Each channel gets just its own messages back, once each and in order.
+  claim every channel: Channel {
+    identical(listed_for(channel, result), @channels.get(channel)?.in_flight else [])
+  }
+
   var messages = List<(Channel, Message)>()
   for channel, traffic in @channels {
-    for message in traffic.in_flight { messages.push((channel, message)) }
+    invariant every other: Channel {
+      identical(
+        listed_for(other, messages),
+        if _rest.has(other) { [] } else { @channels.get(other)?.in_flight else [] },
+      )
+    }
+
+    spec before = messages
+    for at, message in traffic.in_flight {
+      invariant identical(listed_for(channel, messages), traffic.in_flight[..at])
+      invariant every other: Channel {
+        other == channel or identical(listed_for(other, messages), listed_for(other, before))
+      }
+
+      messages.push((channel, message))
+    }
   }
 
   messages
+}
+
+spec fn listed_for<Message: Exact>(channel: Channel, messages: [(Channel, Message)]) -> [Message] {
+  messages.flat_map(((on, message)) => if on == channel { [message] } else { [] })
 }
 
 // The reports that have arrived for one snapshot.
