@@ -37,13 +37,28 @@ Topology is Equal
 pub Topology is Json, Bytes
 
 pub fn Topology.new(processes: [Str], channels: [Channel]) -> Topology fails TopologyError {
+  claim succeeds
+    == (not processes.is_empty()
+      and processes.all_distinct(name => name)
+      and channels.all_distinct(channel => channel)
+      and every channel in channels { processes.has(channel.from) and processes.has(channel.to) })
+
+  // It has all that was listed, in that order. Snapshots would leave out anything that it lost.
+  claim if succeeds {
+    result.processes.keys() == processes and result.channels.keys() == channels
+  }
+
   var names = Set<Text>(), links = Set<Channel>()
-  for name in processes {
+  for at, name in processes {
+    invariant names.keys() == processes[..at]
+
     if not names.add(name) { fail :repeated_process(name) }
   }
 
   if names.is_empty() { fail :no_processes }
-  for channel in channels {
+  for at, channel in channels {
+    invariant links.keys() == channels[..at]
+
     if not names.has(channel.from) { fail :unknown_process(channel.from) }
     if not names.has(channel.to) { fail :unknown_process(channel.to) }
     if not links.add(channel) { fail :repeated_channel(channel) }
@@ -54,14 +69,35 @@ pub fn Topology.new(processes: [Str], channels: [Channel]) -> Topology fails Top
 
 // A system with a channel from each process to every other.
 pub fn Topology.mesh(processes: [Str]) -> Topology fails TopologyError {
+  claim if succeeds { result.processes.keys() == processes }
+  claim if succeeds {
+    every channel: Channel {
+      result.channels.has(channel) == channel.joins(processes, processes)
+    }
+  }
+
   var channels = List<Channel>()
-  for from in processes {
-    for to in processes {
+  for i, from in processes {
+    invariant every channel: Channel {
+      channels.has(channel) == channel.joins(processes[..i], processes)
+    }
+
+    for j, to in processes {
+      invariant every channel: Channel {
+        channels.has(channel)
+          == (channel.joins(processes[..i], processes) or channel.joins([from], processes[..j]))
+      }
+
       if from != to { channels.push(Channel { from, to }) }
     }
   }
 
   Topology.new(processes, channels)
+}
+
+// Whether it has no label, and goes from one of the senders to a different one of the receivers.
+spec fn Channel.joins(self, senders: [Str], receivers: [Str]) -> Bool {
+  senders.has(@from) and receivers.has(@to) and @from != @to and @label.is_empty()
 }
 
 // Lists the processes that no marker would reach if only these ones started a snapshot. The
