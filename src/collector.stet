@@ -38,6 +38,11 @@ pub type Collector<State: Owned, Message: Owned> {
   closed_ahead: Set<Size> = Set(),
 }
   claim every _, reports in @open { reports.are_within(@topology) }
+  // It holds no pieces of a snapshot that's closed, and sits on none that has all of its pieces.
+  claim every number, _ in @open { number > @closed_through and not @closed_ahead.has(number) }
+  claim every _, reports in @open { not reports.cover(@topology) }
+  claim every _, reports in @open { reports.processes.size + reports.channels.size > 0 }
+  claim every pub method { @run == old @run and identical(@topology, old @topology) }
 
 pub fn Collector.new(take topology: Topology, run: Run) -> Collector<State, Message> {
   claim result.run == run and identical(result.topology, old topology) and result.open.is_empty()
@@ -53,7 +58,6 @@ pub fn Collector.add(edit self, take piece: Piece<State, Message>) -> Snapshot<S
   spec added = old piece
   spec before = old self
 
-  claim @run == old @run and identical(@topology, old @topology)
   claim if fails PieceError(_) { identical(self, before) }
   claim (fails PieceError(_)) == not before.wants(added)
 
@@ -131,6 +135,11 @@ pub fn Collector.progress(self, number: SnapshotNumber) -> Progress {
       }
   }
 
+  claim if result is :waiting(missing) {
+    missing.processes.all_distinct(name => name)
+      and missing.channels.all_distinct(channel => channel)
+  }
+
   if @is_closed(number) { return :closed }
 
   :waiting(Missing {
@@ -140,7 +149,12 @@ pub fn Collector.progress(self, number: SnapshotNumber) -> Progress {
 }
 
 // Lists the snapshots that have some of their pieces but not all, oldest first.
-pub fn Collector.incomplete(self) -> List<SnapshotNumber> { @open.keys().sorted() }
+pub fn Collector.incomplete(self) -> List<SnapshotNumber> {
+  claim every number: SnapshotNumber { result.has(number) == @open.has(number) }
+  claim every i in 1..result.size { result[i - 1] < result[i] }
+
+  @open.keys().sorted()
+}
 
 // Gives up on this snapshot and all older ones, and frees their pieces. Those that come later are
 // refused.
