@@ -22,6 +22,7 @@ pub type Step =
   | send(name: Text, channel: Channel, message: Int)
   | start(name: Text)
   | deliver(name: Text, packet: Size)
+  | deliver_while_busy(name: Text, packet: Size)  // The process can't supply its state just now.
   | carry(name: Text)
   | collect(piece: Size)
   | abandon(SnapshotNumber)
@@ -93,7 +94,10 @@ pub fn run_system(
       }
       :start(name) => if edit nodes.get(name) is some(node) { start(edit node, edit history) }
       :deliver(name, at) => if edit nodes.get(name) is some(node) and at < packets.size {
-        deliver(edit node, packets[at], edit history)
+        deliver(edit node, packets[at], edit history, is_busy: false)
+      }
+      :deliver_while_busy(name, at) => if edit nodes.get(name) is some(node) and at < packets.size {
+        deliver(edit node, packets[at], edit history, is_busy: true)
       }
       :carry(name) => if edit nodes.get(name) is some(node) {
         carry(edit node, edit packets, edit pieces, history)
@@ -165,7 +169,14 @@ fn start(edit node: Node<Counts, Int>, edit history: History) {
   if number == history.number { history.note_cut(node.name) }
 }
 
-fn deliver(edit node: Node<Counts, Int>, packet: Packet<Int>, edit history: History) {
+data Busy {}
+
+fn deliver(
+  edit node: Node<Counts, Int>,
+  packet: Packet<Int>,
+  edit history: History,
+  is_busy: Bool,
+) {
   proved require history.is_sound()
     and history.explains_node(node)
     and history.explains_packet(packet)
@@ -174,7 +185,10 @@ fn deliver(edit node: Node<Counts, Int>, packet: Packet<Int>, edit history: Hist
 
   state = history.state_of(node.name)
   was_before_cut = node.recorded < history.number
-  delivered = node.receive(packet, () => state) catch _ { return }
+  delivered = node.receive(packet, () => if is_busy { fail Busy {} } else { state }) catch _ {
+    return
+  }
+
   if was_before_cut and node.recorded == history.number { history.note_cut(node.name) }
   if delivered is some(message) and packet.channel == history.channel {
     history.received.push(message)

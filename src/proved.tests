@@ -34,7 +34,7 @@ test "the theorem's system can finish a snapshot after a restore, among leftover
     :start("a"),
     :carry("a"),
     :deliver("a", 0),
-    :deliver("a", 1),
+    :deliver_while_busy("a", 1),
     :deliver("a", 2),
     :carry("a"),
     :collect(0),
