@@ -87,11 +87,14 @@ pub fn Node.restore(snapshot: Snapshot<State, Message>, name: Str, run: Run) -> 
     every channel, count in result.sent { snapshot.channels.get(channel)?.in_flight.size == count }
   }
 
+  claim if succeeds { result.has_queued_from_zero() }
+
   if run == snapshot.run { fail RunReused { run } }
 
   var node = Node<State, Message>.new(snapshot.topology, name, run)
   for channel, traffic in snapshot.channels {
     invariant node.name == name and node.run == run and node.has_only_reinjected(snapshot)
+    invariant node.has_queued_from_zero()
     invariant every other, count in node.sent {
       if _rest.has(other) {
         count == 0
@@ -111,7 +114,7 @@ pub fn Node.restore(snapshot: Snapshot<State, Message>, name: Str, run: Run) -> 
     spec before = node
     for at, message in traffic.in_flight {
       invariant node.name == name and node.run == run and node.has_only_reinjected(snapshot)
-      invariant node.sent.get(channel) == at
+      invariant node.has_queued_from_zero() and node.sent.get(channel) == at
       invariant every other: Channel {
         other == channel or node.sent.get(other) == before.sent.get(other)
       }
@@ -333,6 +336,18 @@ spec fn Node.has_only_reinjected(self, snapshot: Snapshot<State, Message>) -> Bo
   }
 }
 
+internal spec fn Node.packets_on(self, channel: Channel) -> [Packet<Message>] {
+  @packets.filter(packet => packet.channel == channel)
+}
+
+// Whether every position that it has given out is still queued, in order.
+spec fn Node.has_queued_from_zero(self) -> Bool {
+  every channel, count in @sent {
+    @packets_on(channel).size == count
+      and every at, packet in @packets_on(channel) { packet.position.messages == at }
+  }
+}
+
 // The messages for one channel that take_packets would return, in order.
 spec fn Node.queued_on(self, channel: Channel) -> [Message] {
   @packets.flat_map(packet => if packet.channel == channel and packet.body is :message(message) {
@@ -343,7 +358,7 @@ spec fn Node.queued_on(self, channel: Channel) -> [Message] {
 }
 
 // Whether the only packets that have been added are one marker for each outgoing channel.
-spec fn Node.has_queued_markers_since(self, before: Node<State, Message>) -> Bool {
+internal spec fn Node.has_queued_markers_since(self, before: Node<State, Message>) -> Bool {
   @packets.size == before.packets.size + @sent.size
     and identical(@packets[..before.packets.size], before.packets)
     and every at, entry in @sent.entry_list() {

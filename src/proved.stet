@@ -53,7 +53,7 @@ pub fn run_system(
   number: SnapshotNumber,
   steps: [Step],
 ) -> Outcome {
-  require not (origin is :restored(snapshot) and snapshot.run == run)
+  require origin.allows(run)
 
   // Messages arrive once each and in order, starting with those that a restore put back.
   claim result.history.received.is_prefix_of(result.history.sent)
@@ -127,14 +127,19 @@ spec fn is_consistent(snapshot: Snapshot<Counts, Int>, channel: Channel, sent: [
     and traffic.received == receiver.received
 }
 
-fn Origin.topology(self) -> Topology {
+// A restore needs a new run.
+pub fn Origin.allows(self, run: Run) -> Bool {
+  not (self is :restored(snapshot) and snapshot.run == run)
+}
+
+pub fn Origin.topology(self) -> Topology {
   match self {
     :fresh(topology) => topology
     :restored(snapshot) => snapshot.topology
   }
 }
 
-fn Origin.in_flight(self, channel: Channel) -> List<Int> {
+pub fn Origin.in_flight(self, channel: Channel) -> List<Int> {
   if self is :restored(snapshot) and snapshot.channels.get(channel) is some(traffic) {
     traffic.in_flight
   } else {
@@ -142,7 +147,7 @@ fn Origin.in_flight(self, channel: Channel) -> List<Int> {
   }
 }
 
-fn Origin.node(self, name: Str, run: Run) -> Node<Counts, Int> {
+pub fn Origin.node(self, name: Str, run: Run) -> Node<Counts, Int> {
   match self {
     :fresh(topology) => Node.new(topology, name, run)
     :restored(snapshot) => Node.restore(snapshot, name, run)

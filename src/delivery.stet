@@ -1,0 +1,221 @@
+// A second theorem, about a transport that does keep a channel's order. The one in proved.stet
+// would hold of nodes that dropped or refused messages, and this one says that they all arrive.
+// Nothing here is part of the package that users import.
+import ./node { Node }
+import ./proved { Counts, Origin }
+import ./topology { Channel }
+import ./wire { Packet, Run }
+
+pub type End = sender | receiver
+
+// What one of the channel's two ends can do. Any packet at all may arrive on its other channels.
+pub type Action =
+  | send(channel: Channel, message: Int)
+  | start
+  | receive_other(Packet<Int>)
+  | take_packets
+  | take_pieces
+
+pub type Step = act(End, Action) | deliver_next
+
+// The watched channel. Its wire has every packet that has been taken from the sender for it.
+pub data Line {
+  run: Run,
+  channel: Channel,
+  sent: List<Int>,
+  wire: List<Packet<Int>> = [],
+  delivered: Size = 0,
+  received: List<Int> = [],
+}
+
+// Takes any steps, and then delivers whatever is left.
+pub fn run_channel(origin: Origin, run: Run, channel: Channel, steps: [Step]) -> Line {
+  require origin.topology().channels.has(channel) and origin.allows(run)
+
+  // Nothing is refused, and every message arrives, starting with those that a restore put back.
+  claim succeeds and result.received == result.sent
+  claim succeeds and origin.in_flight(channel).is_prefix_of(result.received)
+
+  var line = Line { run, channel, sent: origin.in_flight(channel) }
+
+  // If the channel goes from a process to itself, these are one node.
+  var nodes = Map<Text, Node<Counts, Int>>()
+  nodes[channel.from] = origin.node(channel.from, run)
+  nodes[channel.to] = origin.node(channel.to, run)
+
+  for step in steps {
+    invariant line.channel == channel and origin.in_flight(channel).is_prefix_of(line.sent)
+    invariant line.explains_nodes(nodes)
+
+    match step {
+      :act(end, action) => {
+        name = if end is :sender { channel.from } else { channel.to }
+        act(edit nodes[name], action, edit line)
+      }
+      :deliver_next => if line.delivered < line.wire.size {
+        deliver_next(edit nodes[channel.to], edit line)
+      }
+    }
+  }
+
+  act(edit nodes[channel.from], :take_packets, edit line)
+  while line.delivered < line.wire.size {
+    invariant line.channel == channel and origin.in_flight(channel).is_prefix_of(line.sent)
+    invariant line.explains_nodes(nodes)
+      and turn_after(line.wire, line.wire.size).0 == line.sent.size
+    decreases line.wire.size - line.delivered
+
+    deliver_next(edit nodes[channel.to], edit line)
+  }
+
+  line
+}
+
+const state = Counts { sent: 0, received: 0 }
+
+fn act(edit node: Node<Counts, Int>, action: Action, edit line: Line) {
+  proved require line.is_sound() and line.explains_node(node)
+  claim succeeds and line.is_sound() and line.explains_node(node) and node.name == old node.name
+  claim identical(line, Line { ..old line, sent: line.sent, wire: line.wire })
+  claim (old line.sent).is_prefix_of(line.sent) and (old line.wire).is_prefix_of(line.wire)
+  claim node.name == line.channel.from or identical(line, old line)
+  claim if action is :take_packets { node.packets.is_empty() }
+
+  is_sender = node.name == line.channel.from
+  spec before = node
+  match action {
+    :send(channel, message) => if is_sender and channel == line.channel {
+      node.send(channel, message)
+      line.sent.push(message)
+    } else {
+      node.send(channel, message) catch _ {}
+    }
+    :start => {
+      node.start_snapshot(state)
+      proof if is_sender { marker_follows_on(line, before, node) }
+    }
+    :receive_other(packet) => if packet.channel != line.channel {
+      _ = node.receive(packet, () => state) catch _ { none }
+      proof if is_sender and node.recorded != before.recorded {
+        marker_follows_on(line, before, node)
+      }
+    }
+    :take_packets => {
+      packets = node.take_packets()
+      if is_sender {
+        line.wire.append(packets.filter(packet => packet.channel == line.channel))
+      }
+    }
+    :take_pieces => _ = node.take_pieces()
+  }
+}
+
+fn deliver_next(edit node: Node<Counts, Int>, edit line: Line) {
+  proved require line.is_sound() and line.explains_node(node)
+  proved require node.name == line.channel.to and line.delivered < line.wire.size
+  claim succeeds and line.is_sound() and line.explains_node(node) and node.name == old node.name
+  claim line.delivered == old line.delivered + 1
+  claim identical(line, Line { ..old line, delivered: line.delivered, received: line.received })
+
+  spec before = node
+  spec was = line
+  if node.receive(line.wire[line.delivered], () => state) is some(message) {
+    line.received.push(message)
+  }
+
+  proof if node.name == line.channel.from and node.recorded != before.recorded {
+    marker_follows_on(was, before, node)
+  }
+
+  line.delivered += 1
+}
+
+// The invariant is that each packet, on the wire or still queued, follows on from the one before
+// it.
+
+// How many messages and markers come before the packet that follows the first `count` of these.
+spec fn turn_after(packets: [Packet<Int>], count: Int) -> (Int, Int) {
+  last = packets.get(count - 1) else return (0, 0)
+  markers = if last.body is :marker { 1 } else { 0 }
+  (last.position.messages + 1 - markers, last.position.markers + markers)
+}
+
+spec fn Line.explains_packets(self, packets: [Packet<Int>]) -> Bool {
+  every i, packet in packets {
+    (messages, markers) = turn_after(packets, i)
+    packet.is_at(@run, @channel, messages, markers)
+      and if packet.body is :message(message) { @sent.get(messages) == message }
+  }
+}
+
+spec fn Line.is_sound(self) -> Bool {
+  @delivered <= @wire.size
+    and @explains_packets(@wire)
+    and @received.is_prefix_of(@sent)
+    and @received.size == turn_after(@wire, @delivered).0
+}
+
+spec fn Line.explains_sender(self, node: Node<Counts, Int>) -> Bool {
+  packets = @wire + node.packets_on(@channel)
+  node.sent.get(@channel) == @sent.size
+    and @explains_packets(packets)
+    and turn_after(packets, packets.size) == (@sent.size, node.recorded)
+}
+
+spec fn Line.explains_receiver(self, node: Node<Counts, Int>) -> Bool {
+  node.inlets.get(@channel) is some(inlet)
+    and @delivered <= @wire.size
+    and turn_after(@wire, @delivered) == (inlet.next.messages, inlet.next.markers)
+}
+
+spec fn Line.explains_node(self, node: Node<Counts, Int>) -> Bool {
+  node.run == @run
+    and (node.name != @channel.from or @explains_sender(node))
+    and (node.name != @channel.to or @explains_receiver(node))
+}
+
+spec fn Line.explains_nodes(self, nodes: Map<Text, Node<Counts, Int>>) -> Bool {
+  @is_sound()
+    and nodes.has(@channel.from)
+    and nodes.has(@channel.to)
+    and every name, node in nodes { node.name == name and @explains_node(node) }
+}
+
+// New markers put just one on the watched channel, and it follows on from what was queued.
+proof fn marker_follows_on(line: Line, before: Node<Counts, Int>, node: Node<Counts, Int>) {
+  require line.explains_sender(before) and before.run == line.run and node.run == line.run
+  require identical(node.sent, before.sent) and node.recorded == before.recorded + 1
+  require node.has_queued_markers_since(before)
+  claim line.explains_sender(node)
+
+  added = node.packets[before.packets.size..]
+  prove node.packets == before.packets + added
+  prove every at, entry in node.sent.entry_list() { added[at].channel == entry.key }
+  if node.sent.entry_list().find_where(entry => entry.key == line.channel) is some(at) {
+    only_one_on(line.channel, added, at)
+    prove node.packets_on(line.channel) == before.packets_on(line.channel) + [added[at]]
+    one_more(line, line.wire + before.packets_on(line.channel), added[at])
+  }
+}
+
+proof fn only_one_on(channel: Channel, packets: [Packet<Int>], at: Int) {
+  require 0 <= at < packets.size
+  require every i, packet in packets { (packet.channel == channel) == (i == at) }
+  claim packets.filter(packet => packet.channel == channel) == [packets[at]]
+
+  prove packets == packets[..at] + [packets[at]] + packets[at + 1..]
+  prove packets[..at].filter(packet => packet.channel == channel).is_empty()
+  prove packets[at + 1..].filter(packet => packet.channel == channel).is_empty()
+}
+
+proof fn one_more(line: Line, packets: [Packet<Int>], packet: Packet<Int>) {
+  require line.explains_packets(packets)
+  require packet.is_at(
+    line.run,
+    line.channel,
+    turn_after(packets, packets.size).0,
+    turn_after(packets, packets.size).1,
+  )
+  require if packet.body is :message(message) { line.sent.get(packet.position.messages) == message }
+  claim line.explains_packets(packets + [packet])
+}
