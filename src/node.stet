@@ -59,6 +59,13 @@ pub fn Node.new(topology: Topology, name: Str, run: Run) -> Node<State, Message>
 
   var sent = Map<Channel, Size>(), inlets = Map<Channel, Inlet<Message>>()
   for channel in topology.channels {
+    // The prover can find this itself, but only by a long search.
+    invariant every other: Channel {
+      is_done = topology.channels.has(other) and not _rest.has(other)
+      sent.has(other) == (is_done and other.from == name)
+        and inlets.has(other) == (is_done and other.to == name)
+    }
+
     if channel.from == name { sent[channel] = 0 }
     if channel.to == name { inlets[channel] = Inlet.new() }
   }
