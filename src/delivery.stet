@@ -189,11 +189,8 @@ proof fn marker_follows_on(line: Line, before: Node<Counts, Int>, node: Node<Cou
   claim line.explains_sender(node)
 
   added = node.packets[before.packets.size..]
-  prove node.packets == before.packets + added
-  prove every at, entry in node.sent.entry_list() { added[at].channel == entry.key }
   if node.sent.entry_list().find_where(entry => entry.key == line.channel) is some(at) {
     only_one_on(line.channel, added, at)
-    prove node.packets_on(line.channel) == before.packets_on(line.channel) + [added[at]]
     one_more(line, line.wire + before.packets_on(line.channel), added[at])
   }
 }
@@ -203,7 +200,6 @@ proof fn only_one_on(channel: Channel, packets: [Packet<Int>], at: Int) {
   require every i, packet in packets { (packet.channel == channel) == (i == at) }
   claim packets.filter(packet => packet.channel == channel) == [packets[at]]
 
-  prove packets == packets[..at] + [packets[at]] + packets[at + 1..]
   prove packets[..at].filter(packet => packet.channel == channel).is_empty()
   prove packets[at + 1..].filter(packet => packet.channel == channel).is_empty()
 }

@@ -78,10 +78,6 @@ pub fn Topology.mesh(processes: [Str]) -> Topology fails TopologyError {
 
   var channels = List<Channel>()
   for i, from in processes {
-    invariant every channel: Channel {
-      channels.has(channel) == channel.joins(processes[..i], processes)
-    }
-
     for j, to in processes {
       invariant every channel: Channel {
         channels.has(channel)
