@@ -42,6 +42,9 @@ pub type Collector<State: Owned, Message: Owned> {
   claim every number, _ in @open { number > @closed_through and not @closed_ahead.has(number) }
   claim every _, reports in @open { not reports.cover(@topology) }
   claim every _, reports in @open { reports.processes.size + reports.channels.size > 0 }
+  // Nor does it list a snapshot that closed_through already covers.
+  claim every number in @closed_ahead { number > @closed_through }
+
   claim every pub method { @run == old @run and identical(@topology, old @topology) }
 
 pub fn Collector.new(take topology: Topology, run: Run) -> Collector<State, Message> {

@@ -153,6 +153,13 @@ test "abandoning frees the older snapshots and leaves the newer ones" {
   expect collector.add(pieces[3][0])?.number == 4
 }
 
+test "abandoning forgets the snapshots that had closed out of order" {
+  var collector = Collector<Int, Text>.new(pair(), 1)
+  _ = add_all(edit collector, pieces_of(pair(), 2, [])[1])
+  collector.abandon_through(each(2, 3))
+  expect collector.closed_ahead.is_empty() and collector.progress(2) == :closed
+}
+
 test "finished snapshots leave nothing behind" {
   var collector = Collector<Int, Text>.new(pair(), 1)
   for pieces in reverse pieces_of(pair(), 50, []) {
