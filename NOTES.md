@@ -12,6 +12,8 @@
 4. Taking snapshots, however many overlap, never holds up, drops or reorders my messages.
 5. Restoring delivers each message that was in flight exactly once, ahead of anything new on its channel.
 6. Nothing from another snapshot, or from before a restore, gets into my snapshot.
+7. If my nodes and collector share a topology and a run, their pieces are never a `Mismatch`.
+8. A snapshot's `sent` and `received` counts are those of the channel's two ends at the cut, in every run.
 
 ## Other rules that a user would notice
 - A restored system numbers its snapshots from 1 again, and counts its messages from 0. The reinjected ones count as sent.

@@ -65,19 +65,32 @@ That prints `ann 100, bob 70` and `30 on bob -> ann`. demo/main.stet is a bank t
 Packets, pieces and snapshots can be written as JSON or bytes if your state and message types can.
 
 ## What's proved
-The first three are proved of a whole system of real nodes and a collector (src/proved.stet). They hold for any topology and any overlap of snapshots, even if the network loses, repeats or reorders packets and pieces, as long as it doesn't alter them and the state is kept in step.
+**Of a whole system of real nodes and a collector** (src/proved.stet). These hold for any topology, run and overlap of snapshots, whether the nodes are new or restored. The network may lose, repeat or reorder packets and pieces, and mix in any from other runs.
 - No snapshot shows a message received without showing it sent.
 - Every message that was sent but not yet received at the cut appears exactly once, in channel order.
-- A channel's messages are delivered in the order that they were sent, with none skipped or repeated.
-- No snapshot holds up a message. A send on the node's own channel always succeeds, and a message whose turn it is comes straight out of `receive`.
-- The collector gives out a snapshot only when every process and channel has reported for it, and it holds just the states and messages that they reported. Until then, `progress` lists exactly those that haven't.
-- A packet or a piece from another run is refused.
-- A restored node has exactly the messages that were in flight on its outgoing channels queued, in order, and later sends go behind them.
+- A snapshot's `sent` and `received` counts are those that the channel's two ends had at the cut.
+- The nodes' pieces are never a `Mismatch`.
+- A channel's messages are delivered in the order that they were sent, with none skipped or repeated. After a restore, those that were in flight come first.
 
-The package is generic, and the proofs are checked for Int messages, with states that are an Int or a pair of counts.
+**Of a channel whose transport keeps order and loses nothing** (src/delivery.stet). No send or packet is refused, and every message arrives, including those that a restore put back. That holds whatever snapshots are under way, and however late the nodes are emptied.
+
+**Of each call:**
+- No snapshot holds up a message. A send on the node's own channel always succeeds, and a message whose turn it is comes straight out of `receive`.
+- A packet or a piece that's queued stays queued, in its place, until you take it.
+- A snapshot's first marker, or starting one, queues a marker on each outgoing channel and the process's piece. Every marker that arrives queues its channel's piece.
+- A packet or a piece from another run is refused. Nothing changes when one is refused, or when `local_state` fails.
+- The collector gives out a snapshot only when every process and channel has reported for it, and it holds just the states, counts and messages that they reported. Until then, `progress` lists exactly those that haven't, and `incomplete` lists the snapshot once it has a piece.
+- The last piece gives out the snapshot unless the pieces disagree about a channel, and then `add` fails with a `Mismatch` that names one. They disagree if a process reports a channel that the collector's topology lacks, if one of a channel's ends doesn't report it, or if its counts don't add up.
+- `to_reinject` lists exactly each channel's messages in flight, in order. A restored node has exactly those of its outgoing channels queued, and later sends go behind them.
+- `Topology.new` accepts every valid topology, which then has just the processes and channels that it was given. One from `Topology.mesh` has a channel from each process to every other.
+
+**Where the proofs stop:**
+- The two theorems take it that you do [your part](#your-part), that the nodes and the collector have one topology, and that nothing alters or forges a packet or a piece of the current run.
+- The package is generic, and the proofs are checked for Int messages, with states that are an Int or a pair of counts.
+- They're about calls that return, so they don't rule out a panic, as when memory runs out or a count passes 2^56.
 
 ## What's only tested, or checked as it runs
-- Tested on random systems, against each process's full history: that a snapshot does complete once its markers and pieces all arrive, that restored systems carry on correctly, `to_reinject` and `unreached_from`.
-- Tested by examples: building a topology, JSON and bytes, and that nothing changes if `local_state` fails.
-- Checked whenever a snapshot is assembled or read: it has every process and channel of its topology, and each channel's counts add up. If the pieces disagree, `add` fails with `Mismatch`.
-- test/large.stet runs a million messages in flight, 100,000 overlapping snapshots, and 300 fully connected processes. Each takes about a third of a second or less.
+- Tested on random systems of one to seven processes, against each process's full history, with nodes that are emptied at once or late: that markers spread until a snapshot completes, that it lists things in the topology's order, and `unreached_from`.
+- Tested by examples: JSON and bytes, which reason a refusal gives, and that `local_state` is only called when a snapshot needs it.
+- Checked whenever a snapshot is read from JSON or bytes: it has every process and channel of its topology, and each channel's counts add up.
+- test/large.stet runs a million messages in flight, 100,000 overlapping snapshots, and 300 fully connected processes. Each takes about half a second or less.
