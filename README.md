@@ -82,7 +82,7 @@ Packets, pieces and snapshots can be written as JSON or bytes if your state and 
 - The collector gives out a snapshot only when every process and channel has reported for it, and it holds just the states, counts and messages that they reported. Until then, `progress` lists exactly those that haven't, and `incomplete` lists the snapshot once it has a piece.
 - The last piece gives out the snapshot unless the pieces disagree about a channel, and then `add` fails with a `Mismatch` that names one. They disagree if a process reports a channel that the collector's topology lacks, if one of a channel's ends doesn't report it, or if its counts don't add up.
 - `to_reinject` lists exactly each channel's messages in flight, in order. A restored node has exactly those of its outgoing channels queued, and later sends go behind them.
-- `Topology.new` accepts every valid topology, which then has just the processes and channels that it was given. One from `Topology.mesh` has a channel from each process to every other.
+- `Topology.new` accepts every valid topology, which then has just the processes and channels that it was given. `Topology.mesh` accepts any one or more distinct names, and makes a channel from each to every other.
 
 **Where the proofs stop:**
 - The two theorems take it that you do [your part](#your-part), that the nodes and the collector have one topology, and that nothing alters or forges a packet or a piece of the current run.

@@ -69,6 +69,7 @@ pub fn Topology.new(processes: [Str], channels: [Channel]) -> Topology fails Top
 
 // A system with a channel from each process to every other.
 pub fn Topology.mesh(processes: [Str]) -> Topology fails TopologyError {
+  claim succeeds == (not processes.is_empty() and processes.all_distinct(name => name))
   claim if succeeds { result.processes.keys() == processes }
   claim if succeeds {
     every channel: Channel {
@@ -82,6 +83,10 @@ pub fn Topology.mesh(processes: [Str]) -> Topology fails TopologyError {
       invariant every channel: Channel {
         channels.has(channel)
           == (channel.joins(processes[..i], processes) or channel.joins([from], processes[..j]))
+      }
+
+      invariant if processes.all_distinct(name => name) {
+        channels.all_distinct(channel => channel)
       }
 
       if from != to { channels.push(Channel { from, to }) }
