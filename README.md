@@ -87,7 +87,7 @@ Packets, pieces and snapshots can be written as JSON or bytes if your state and 
 **Where the proofs stop:**
 - The two theorems take it that you do [your part](#your-part), that the nodes and the collector have one topology, and that nothing alters or forges a packet or a piece of the current run.
 - The package is generic, and the proofs are checked for Int messages, with states that are an Int or a pair of counts.
-- They're about calls that return, so they don't rule out a panic, as when memory runs out or a count passes 2^56.
+- The claims are about calls that return, so they don't rule out a panic, as when memory runs out or a count passes 2^56.
 
 ## What's only tested, or checked as it runs
 - Tested on random systems of one to seven processes, against each process's full history, with nodes that are emptied at once or late: that markers spread until a snapshot completes, that it lists things in the topology's order, and `unreached_from`.
