@@ -199,9 +199,6 @@ proof fn only_one_on(channel: Channel, packets: [Packet<Int>], at: Int) {
   require 0 <= at < packets.size
   require every i, packet in packets { (packet.channel == channel) == (i == at) }
   claim packets.filter(packet => packet.channel == channel) == [packets[at]]
-
-  prove packets[..at].filter(packet => packet.channel == channel).is_empty()
-  prove packets[at + 1..].filter(packet => packet.channel == channel).is_empty()
 }
 
 proof fn one_more(line: Line, packets: [Packet<Int>], packet: Packet<Int>) {
