@@ -62,7 +62,7 @@ That prints `ann 100, bob 70` and `30 on bob -> ann`. demo/main.stet is a bank t
 | `snapshot.to_reinject()` | Lists the messages in flight, for restoring by your own means. |
 | `Node.restore(snapshot, name, run)` | Makes a node with those messages already queued on its outgoing channels. |
 
-Packets, pieces and snapshots can be written as JSON or bytes if your state and message types can.
+Packets, pieces and snapshots can be written as JSON or bytes if your state and message types can. They carry those types' versions, so a later build upgrades what an earlier one wrote (`stet doc HOW.migrate`). If you save one inside a type of your own, that type needs `is_saved = true`.
 
 ## What's proved
 **Of a whole system of real nodes and a collector** (src/proved.stet). These hold for any topology, run and overlap of snapshots, whether the nodes are new or restored. The network may lose, repeat or reorder packets and pieces, and mix in any from other runs.
@@ -91,6 +91,7 @@ Packets, pieces and snapshots can be written as JSON or bytes if your state and 
 
 ## What's only tested, or checked as it runs
 - Tested on random systems of one to seven processes, against each process's full history, with nodes that are emptied at once or late: that markers spread until a snapshot completes, that it lists things in the topology's order, and `unreached_from`.
-- Tested by examples: JSON and bytes, which reason a refusal gives, and that `local_state` is only called when a snapshot needs it.
+- Tested on random values: that JSON and bytes read back as they were written, or upgraded if a type has a new version.
+- Tested by examples: which reason a refusal gives, and that `local_state` is only called when a snapshot needs it.
 - Checked whenever a snapshot is read from JSON or bytes: it has every process and channel of its topology, and each channel's counts add up.
 - test/large.stet runs a million messages in flight, 100,000 overlapping snapshots, and 300 fully connected processes. Each takes about half a second or less.

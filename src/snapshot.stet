@@ -23,8 +23,9 @@ pub type Snapshot<State: Owned, Message: Owned> {
   claim every _, traffic in @channels { traffic.sent == traffic.received + traffic.in_flight.size }
 
 // A snapshot that's read is tested against those claims, so one that has lost a part is refused.
-pub Snapshot<State: Json + Owned, Message: Json + Owned> is Json
-pub Snapshot<State: Bytes<For> + Owned, Message: Bytes<For> + Owned> is Bytes
+// With is_saved, it carries the versions of its states and messages, so later builds upgrade them.
+pub Snapshot<State: Json + Owned, Message: Json + Owned> is Json { is_saved = true }
+pub Snapshot<State: Bytes<For> + Owned, Message: Bytes<For> + Owned> is Bytes { is_saved = true }
 
 // Lists the messages that were in flight, which a restored system has to deliver before any others.
 // Those of each channel are in the order that they were sent. Node.restore sends them for you.

@@ -16,8 +16,9 @@ pub type Body<Message> = message(Message) | marker
 // reorders it is caught before it can spoil a snapshot.
 pub data Packet<Message> { run: Run, channel: Channel, position: Position, body: Body<Message> }
 
-Packet<Message: Json> is Json
-Packet<Message: Bytes<For>> is Bytes
+// Without is_saved, a message's version would be left out, and a later build would misread it.
+Packet<Message: Json> is Json { is_saved = true }
+Packet<Message: Bytes<For>> is Bytes { is_saved = true }
 
 // The snapshots of a run are numbered from 1. Each channel carries their markers in that order.
 pub type SnapshotNumber = Size where it >= 1
@@ -38,8 +39,8 @@ pub type Report<State, Message> = process(ProcessReport<State>) | channel(Channe
 // One part of a snapshot, on its way to the collector. Pieces may travel in any order.
 pub data Piece<State, Message> { run: Run, number: SnapshotNumber, report: Report<State, Message> }
 
-Piece<State: Json, Message: Json> is Json
-Piece<State: Bytes<For>, Message: Bytes<For>> is Bytes
+Piece<State: Json, Message: Json> is Json { is_saved = true }
+Piece<State: Bytes<For>, Message: Bytes<For>> is Bytes { is_saved = true }
 
 internal spec fn ProcessReport.mentions(self, channel: Channel) -> Bool {
   @sent.has(channel) or @received.has(channel)
