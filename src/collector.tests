@@ -175,3 +175,12 @@ test "everything can be abandoned at once" {
   collector.abandon_through(1 << 56)
   expect collector.progress(1 << 56) == :closed
 }
+
+// If each call visited the whole backlog, this would run past a test's time limit.
+test "a long backlog can be abandoned one snapshot at a time" {
+  var a = Node<Int, Text>.new(pair(), "a", 1), collector = Collector<Int, Text>.new(pair(), 1)
+  for _ in 0..100_000 { a.start_snapshot(0) }
+  expect add_all(edit collector, a.take_pieces()).is_empty()
+  for number in 1..100_000 { collector.abandon_through(number) }
+  expect collector.incomplete() == [100_000]
+}
