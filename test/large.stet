@@ -1,7 +1,11 @@
 // Runs large systems, in which any work that grew with the square of the size would take minutes.
-import snapshots { Channel, Collector, Node, Packet, Snapshot, Topology }
+import snapshots { Channel, Collector, Node, Packet, Piece, Snapshot, Topology }
+
+// Each case takes under a second, so this leaves room for a slow or busy machine.
+const time_limit = 20s
 
 data WrongCount { what: Text, found: Int, wanted: Int }
+data TooSlow { what: Text }
 
 fn check(what: Str, found: Int, wanted: Int) {
   if found != wanted { fail WrongCount { what, found, wanted } }
@@ -53,6 +57,37 @@ fn many_overlapping_snapshots() {
   check("overlapping snapshots", settle(topology, 1, edit nodes).size, 100_000)
 }
 
+// The collector holds a long backlog, in which every other snapshot has closed ahead of its turn.
+// The rest are asked about, and then completed or abandoned, one at a time.
+fn long_backlog() {
+  topology = Topology.mesh(["a", "b"])
+  var nodes = nodes_of(topology), collector = Collector<Int, Int>.new(topology, 1)
+  for _ in 0..200_000 { nodes["a"].start_snapshot(0) }
+  for (from, to) in [("a", "b"), ("b", "a")] {
+    for packet in nodes[from].take_packets() { _ = nodes[to].receive(packet, () => 0) }
+  }
+
+  for piece in nodes["a"].take_pieces() { _ = collector.add(piece) }
+  var late = Deque<Piece<Int, Int>>()
+  for piece in nodes["b"].take_pieces() {
+    if piece.number % 2 == 0 { _ = collector.add(piece) } else { late.push_back(piece) }
+  }
+
+  backlog = collector.incomplete()
+  check("waiting", backlog.count(number => collector.progress(number) is :waiting(_)), 100_000)
+  for number in backlog {
+    // The last two pieces of every other one come in time.
+    for _ in 0..2 {
+      piece = late.pop_front() else panic("b has two pieces of each snapshot")
+      if number % 4 == 1 { _ = collector.add(piece) }
+    }
+
+    collector.abandon_through(number)
+  }
+
+  check("still waiting", collector.incomplete().size, 0)
+}
+
 fn many_channels() {
   names = List.filled_by(300, i => "process {i}")
   topology = Topology.mesh(names)
@@ -69,14 +104,17 @@ fn many_channels() {
   check("channels with the right counts", counted, 300 * 299)
 }
 
-fn timed<E>(what: Str, work: fn() fails E) fails E {
+fn timed<E>(what: Str, work: fn() fails E) fails E | TooSlow {
   started = Clock.monotonic()
   work()
-  Console.print("{what}: {(Clock.monotonic() - started).ms()} ms")
+  taken = Clock.monotonic() - started
+  Console.print("{what}: {taken.ms()} ms")
+  if taken > time_limit { fail TooSlow { what } }
 }
 
 fn main() {
   timed("1,000,000 messages in flight", many_messages_in_flight)
   timed("100,000 overlapping snapshots", many_overlapping_snapshots)
+  timed("a backlog of 100,000 snapshots", long_backlog)
   timed("300 processes with 89,700 channels", many_channels)
 }
