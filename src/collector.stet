@@ -167,8 +167,26 @@ pub fn Collector.abandon_through(edit self, number: SnapshotNumber) {
       and identical(@open.get(other), if other <= number { none } else { (old @open).get(other) })
   }
 
-  @open.retain((other, _) => other > number)
-  @closed_ahead.retain(other => other > number)
+  // It visits the numbers that are given up or the snapshots that are held, whichever are fewer, so
+  // that neither a long backlog nor a large number makes it slow.
+  if number - @closed_through <= @open.size + @closed_ahead.size {
+    for done in @closed_through..number {
+      invariant every other: SnapshotNumber {
+        identical(@open.get(other), if other <= done { none } else { (old @open).get(other) })
+      }
+
+      invariant every other: Size {
+        @closed_ahead.has(other) == (other > done and (old @closed_ahead).has(other))
+      }
+
+      _ = @open.swap_remove(done + 1)
+      @closed_ahead.swap_remove(done + 1)
+    }
+  } else {
+    @open.retain((other, _) => other > number)
+    @closed_ahead.retain(other => other > number)
+  }
+
   @closed_through = max(@closed_through, number)
   @compact_closed()
 }
