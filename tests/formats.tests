@@ -54,6 +54,19 @@ test "a saved snapshot that has lost or gained a part is refused" {
   expect json.try_decode<Snapshot<Shop, Order>>(saved.replace(part, replacement)) is none
 }
 
+test "damaged bytes are refused, or else give a snapshot that's whole and adds up" {
+  var saved = bytes.encode(snapshot_through(:as_bytes))
+  at = each(0..saved.size)
+  expect bytes.try_decode<Snapshot<Shop, Order>>(saved[..at]) is none
+
+  saved[at] ^= each(1, 2, 128)
+  snapshot = bytes.try_decode<Snapshot<Shop, Order>>(saved) else return
+  expect snapshot.topology.processes.keys() == ["a"] and snapshot.states.keys() == ["a"]
+  expect snapshot.topology.channels.keys() == [own] and snapshot.channels.keys() == [own]
+  traffic = snapshot.channels[own]
+  expect traffic.sent == traffic.received + traffic.in_flight.size
+}
+
 test "plain values will do as states and messages, and a message of none isn't a marker" {
   var node = Node<Int, Int?>.new(Topology(["a"], [own]), "a", 1)
   node.send(own, none)
