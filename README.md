@@ -42,15 +42,17 @@ That prints `ann 100, bob 70` and `30 on bob -> ann`. demo/main.stet is a bank t
 ## Your part
 - **Keep the state in step with the node.** The state that you supply has to reflect every message that you've given to `send` or got from `receive`, and no others. If you queue received messages to handle later, that queue is part of the state.
 - **Empty the node after you use it.** Carry what `take_packets` returns to `packet.channel.to`, keeping each channel's order. Carry what `take_pieces` returns to the collector, in any order.
-- **Use a new run number whenever the system starts or is restored,** and give the same one to every node and the collector. That's how leftovers from before a crash are recognized.
-- **Restore every process together.** Each one resumes from `snapshot.states[name]`, with a node from `Node.restore`.
+- **Use a new run number whenever the system starts or is restored,** and give the same one to every node and the collector. That's how leftovers from before a crash are recognized. `snapshot.run + 1` won't do, since a second restore of that snapshot would repeat it.
+- **Restore every process together, from the same snapshot.** Each one resumes from `snapshot.states[name]`, with a node from `Node.restore`.
+
+The package can't tell if you repeat an earlier run's number or mix snapshots in a restore. Messages can then be lost or doubled, with no error.
 
 ## Calls
 | Call | What it does |
 |-|-|
 | `Topology.new(processes, channels)`, `Topology.mesh(processes)` | Describes the system. Channels are one-way, and a `label` tells parallel ones apart. |
 | `topology.unreached_from(starters)` | Lists the processes that markers from these ones can't reach. |
-| `Node<State, Message>.new(topology, name, run)` | Wraps one process's channels. |
+| `Node<State, Message>.new(topology, name, run)` | Wraps one process's channels. Like `Node.restore`, it looks through the whole topology. |
 | `node.send(channel, message)` | Queues a message. |
 | `node.receive(packet, local_state)` | Returns the message, or none for a marker. It fails, and changes nothing, if the packet is early, repeated or from another run. |
 | `node.start_snapshot(state)` | Starts the next snapshot, and returns its number. Processes that start the same number at once share one snapshot. |
@@ -65,7 +67,7 @@ That prints `ann 100, bob 70` and `30 on bob -> ann`. demo/main.stet is a bank t
 Packets, pieces and snapshots can be written as JSON or bytes if your state and message types can. They carry those types' versions, so a later build upgrades what an earlier one wrote (`stet doc HOW.migrate`). If you save one inside a type of your own, that type needs `is_saved = true`.
 
 ## What's proved
-**Of a whole system of real nodes and a collector** (src/proved.stet). These hold for any topology, run and overlap of snapshots, whether the nodes are new or restored. The network may lose, repeat or reorder packets and pieces, and mix in any from other runs.
+**Of a whole system of real nodes and a collector** (src/proved.stet). These hold for any topology, run and overlap of snapshots, whether the nodes are all new or all restored from one snapshot. The network may lose, repeat or reorder packets and pieces, and mix in any from runs with other numbers.
 - No snapshot shows a message received without showing it sent.
 - Every message that was sent but not yet received at the cut appears exactly once, in channel order.
 - A snapshot's `sent` and `received` counts are those that the channel's two ends had at the cut.
@@ -81,6 +83,7 @@ Packets, pieces and snapshots can be written as JSON or bytes if your state and 
 - A packet or a piece from another run is refused. Nothing changes when one is refused, or when `local_state` fails.
 - The collector gives out a snapshot only when every process and channel has reported for it, and it holds just the states, counts and messages that they reported. Until then, `progress` lists exactly those that haven't, and `incomplete` lists the snapshot once it has a piece.
 - The last piece gives out the snapshot unless the pieces disagree about a channel, and then `add` fails with a `Mismatch` that names one. They disagree if a process reports a channel that the collector's topology lacks, if one of a channel's ends doesn't report it, or if its counts don't add up.
+- `abandon_through` closes just that snapshot and the older ones, which are then never given out.
 - `to_reinject` lists exactly each channel's messages in flight, in order. A restored node has exactly those of its outgoing channels queued, and later sends go behind them.
 - `Topology.new` accepts every valid topology, which then has just the processes and channels that it was given. `Topology.mesh` accepts any one or more distinct names, and makes a channel from each to every other.
 
@@ -94,4 +97,4 @@ Packets, pieces and snapshots can be written as JSON or bytes if your state and 
 - Tested on random values: that JSON and bytes read back as they were written, or upgraded if a type has a new version.
 - Tested by examples: which reason a refusal gives, and that `local_state` is only called when a snapshot needs it.
 - Checked whenever a snapshot is read from JSON or bytes: it has every process and channel of its topology, and each channel's counts add up.
-- test/large.stet runs a million messages in flight, 100,000 overlapping snapshots, and 300 fully connected processes. Each takes about half a second or less.
+- test/large.stet runs a million messages in flight, 100,000 overlapping snapshots, a backlog of 100,000 that are closed one at a time, and 300 fully connected processes. Each takes about half a second or less.
