@@ -184,3 +184,10 @@ test "a long backlog can be abandoned one snapshot at a time" {
   for number in 1..100_000 { collector.abandon_through(number) }
   expect collector.incomplete() == [100_000]
 }
+
+test "abandoning through a new node's last snapshot does nothing" {
+  var a = Node<Int, Text>.new(pair(), "a", 1), collector = Collector<Int, Text>.new(pair(), 1)
+  collector.abandon_through(a.recorded)
+  expect collector.progress(a.recorded) == :closed
+  expect add_all(edit collector, four_pieces()).map(snapshot => snapshot.number) == [1]
+}
