@@ -191,3 +191,16 @@ test "abandoning through a new node's last snapshot does nothing" {
   expect collector.progress(a.recorded) == :closed
   expect add_all(edit collector, four_pieces()).map(snapshot => snapshot.number) == [1]
 }
+
+test "any count can be abandoned or asked about, and just those given up are closed" (
+  numbers: List<Size>,
+  asked: Size,
+) {
+  var collector = Collector<Int, Text>.new(pair(), 1), through = 0
+  for number in numbers {
+    collector.abandon_through(number)
+    through = max(through, number)
+  }
+
+  expect (collector.progress(asked) is :closed) == (asked <= through)
+}
