@@ -24,5 +24,5 @@
 - A snapshot whose pieces are a `Mismatch` is dropped, and can't be completed later.
 - A node keeps a copy of each message on a channel from its cut until that channel's marker arrives.
 - A process may have a channel to itself, or no channels. The topology is fixed for a run, and a restore keeps it.
-- Snapshot numbers start at 1, so giving 0 to `progress` or `abandon_through` panics.
+- `progress` and `abandon_through` take a `Size`, so a number below 0 or above 2^56 panics.
 - An assembled snapshot lists its processes and channels in the topology's order.

@@ -124,9 +124,11 @@ pub fn Collector.add(edit self, take piece: Piece<State, Message>) -> Snapshot<S
   assemble(@topology, run, number, complete)
 }
 
-// A snapshot of which no piece has arrived is waiting for everything.
-pub fn Collector.progress(self, number: SnapshotNumber) -> Progress {
+// A snapshot of which no piece has arrived is waiting for everything. There's no snapshot 0 to wait
+// for, so that's closed.
+pub fn Collector.progress(self, number: Size) -> Progress {
   claim (result is :closed) == @is_closed(number)
+  claim if number == 0 { result is :closed }
   claim if result is :waiting(missing) {
     (every name: Text {
       missing.processes.has(name)
@@ -160,8 +162,8 @@ pub fn Collector.incomplete(self) -> List<SnapshotNumber> {
 }
 
 // Gives up on this snapshot and all older ones, and frees their pieces. Those that come later are
-// refused.
-pub fn Collector.abandon_through(edit self, number: SnapshotNumber) {
+// refused. Giving up through 0 does nothing.
+pub fn Collector.abandon_through(edit self, number: Size) {
   claim every other: SnapshotNumber {
     @is_closed(other) == (other <= number or (old self).is_closed(other))
       and identical(@open.get(other), if other <= number { none } else { (old @open).get(other) })

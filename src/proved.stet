@@ -25,7 +25,7 @@ pub type Step =
   | deliver_while_busy(name: Text, packet: Size)  // The process can't supply its state just now.
   | carry(name: Text)
   | collect(piece: Size)
-  | abandon(SnapshotNumber)
+  | abandon(Size)
   | stray_packet(Packet<Int>)
   | stray_piece(Piece<Counts, Int>)
 
