@@ -1,0 +1,64 @@
+// A third theorem, about two nodes that may have begun differently. The other two start every node
+// from one origin. Nothing here is part of the package that users import.
+import ./delivery { End }
+import ./node { Node }
+import ./proved { Counts, Origin }
+import ./topology { Channel }
+import ./wire { Packet, Run }
+
+// What either node can do on its own. Any packet at all may arrive from a third.
+pub type Action = send(channel: Channel, message: Int) | start | receive(Packet<Int>) | take_pieces
+
+// The receiver can be given any packet that has been taken from the sender, at any time.
+pub type Step = act(End, Action) | take_packets | deliver(Size)
+
+// Returns the sender's packets that the receiver accepted.
+pub fn run_pair(
+  sender_origin: Origin,
+  receiver_origin: Origin,
+  run: Run,
+  channel: Channel,
+  steps: [Step],
+) -> List<Packet<Int>> {
+  // No message or marker passes between two nodes that didn't begin alike.
+  claim if succeeds {
+    result.is_empty() or are_alike(sender_origin, receiver_origin)
+  }
+
+  var sender = sender_origin.node(channel.from, run)
+  var receiver = receiver_origin.node(channel.to, run)
+  var wire = List<Packet<Int>>(), accepted = List<Packet<Int>>()
+  for step in steps {
+    match step {
+      :act(:sender, action) => act(edit sender, action)
+      :act(:receiver, action) => act(edit receiver, action)
+      :take_packets => wire.append(sender.take_packets())
+      :deliver(at) => if at < wire.size {
+        _ = receiver.receive(wire[at], () => state) catch _ { continue }
+        accepted.push(wire[at])
+      }
+    }
+  }
+
+  accepted
+}
+
+// Both are new, or both are restored from snapshots of the same run and number.
+spec fn are_alike(one: Origin, other: Origin) -> Bool {
+  match one {
+    :fresh(_) => other is :fresh(_)
+    :restored(first) =>
+      other is :restored(second) and first.run == second.run and first.number == second.number
+  }
+}
+
+const state = Counts { sent: 0, received: 0 }
+
+fn act(edit node: Node<Counts, Int>, action: Action) {
+  match action {
+    :send(channel, message) => node.send(channel, message) catch _ {}
+    :start => node.start_snapshot(state)
+    :receive(packet) => _ = node.receive(packet, () => state) catch _ { none }
+    :take_pieces => _ = node.take_pieces()
+  }
+}
