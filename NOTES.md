@@ -4,7 +4,6 @@
 - **If two processes start a snapshot at about the same time, is that one snapshot or two?** Here it's one, as in Chandy and Lamport's paper. Snapshots are numbered 1, 2, 3 across the whole system, and a process that starts one takes the first number that it hasn't recorded. Snapshots with different numbers overlap freely. So the snapshot that `start_snapshot` names may have begun elsewhere before the call, and may even have been abandoned. The alternative is a separate snapshot for each start.
 - **What if markers can't get from the starting process to every other, as in a one-way pipeline?** Such a system is accepted. Its snapshot stays incomplete until it's also started upstream. Meanwhile the nodes keep a copy of every message from upstream, with no limit, and abandoning the snapshot at the collector doesn't stop that. The alternatives are to refuse such a start, or to let a node give a snapshot up.
 - **What if a channel isn't as ordered as it should be?** A packet that's out of turn is refused. Sending it again is left to the user.
-- **Should a restore that's done wrongly be caught?** It isn't, if the processes resume from different snapshots, if one gets a new node in place of a restored one, or if an earlier run's number is used again. Later snapshots then add up, though messages were lost or doubled. The first two could be caught if each packet named the snapshot that its run came from.
 - **Should one program be able to hold tens of thousands of nodes?** Making or restoring a node looks through all of the system's channels, which suits a program that holds a few. For every node of a ring of 10,000 it takes about a second, and for 100,000 one or two minutes. The alternatives are an index in `Topology`, which is a saved type, or a call that makes all of the nodes.
 
 ## Rules that must always hold
@@ -16,10 +15,12 @@
 6. Nothing from another snapshot, or from before a restore, gets into my snapshot.
 7. If my nodes and collector share a topology and a run, their pieces are never a `Mismatch`.
 8. A snapshot's `sent` and `received` counts are those of the channel's two ends at the cut, in every run.
+9. No message or marker passes between two nodes that didn't begin alike: both new, or both restored from snapshots of the same run and number.
 
 ## Other rules that a user would notice
 - A restored system numbers its snapshots from 1 again, and counts its messages from 0. The reinjected ones count as sent.
 - A restore under the snapshot's own run is refused.
+- A packet is checked for its run, then its channel, then how its sender began, and then its turn.
 - A repeated packet or piece is refused and not ignored, since it may be from a process that restarted without a new run. A transport that repeats them can catch `:repeated` and `:closed`.
 - A snapshot whose pieces are a `Mismatch` is dropped, and can't be completed later.
 - A node keeps a copy of each message on a channel from its cut until that channel's marker arrives.

@@ -45,7 +45,9 @@ That prints `ann 100, bob 70` and `30 on bob -> ann`. demo/main.stet is a bank t
 - **Use a new run number whenever the system starts or is restored,** and give the same one to every node and the collector. That's how leftovers from before a crash are recognized. `snapshot.run + 1` won't do, since a second restore of that snapshot would repeat it.
 - **Restore every process together, from the same snapshot.** Each one resumes from `snapshot.states[name]`, with a node from `Node.restore`.
 
-The package can't tell if you repeat an earlier run's number or mix snapshots in a restore. Messages can then be lost or doubled, with no error.
+Two nodes *began alike* if both are new, or both were restored from snapshots of the same run and number. If a packet's sender and receiver didn't, `receive` fails with `:mixed_restore` and the channel, so a mixed restore shows at the first packet between them.
+
+The package can't tell if you repeat an earlier run's number. Messages can then be lost or doubled, with no error.
 
 ## Calls
 | Call | What it does |
@@ -54,7 +56,7 @@ The package can't tell if you repeat an earlier run's number or mix snapshots in
 | `topology.unreached_from(starters)` | Lists the processes that markers from these ones can't reach. |
 | `Node<State, Message>.new(topology, name, run)` | Wraps one process's channels. Like `Node.restore`, it looks through the whole topology. |
 | `node.send(channel, message)` | Queues a message. |
-| `node.receive(packet, local_state)` | Returns the message, or none for a marker. It fails, and changes nothing, if the packet is early, repeated or from another run. |
+| `node.receive(packet, local_state)` | Returns the message, or none for a marker. It fails, and changes nothing, if the packet is early, repeated, from another run or from a node that didn't begin alike. |
 | `node.start_snapshot(state)` | Starts the next snapshot, and returns its number. Processes that start the same number at once share one snapshot. |
 | `node.take_packets()`, `node.take_pieces()` | Return what's waiting to be carried. |
 | `collector.add(piece)` | Returns the snapshot if that was its last piece. |
@@ -65,6 +67,8 @@ The package can't tell if you repeat an earlier run's number or mix snapshots in
 | `Node.restore(snapshot, name, run)` | Makes a node with those messages already queued on its outgoing channels. |
 
 Packets, pieces and snapshots can be written as JSON or bytes if your state and message types can. They carry those types' versions, so a later build upgrades what an earlier one wrote (`stet doc HOW.migrate`). If you save one inside a type of your own, that type needs `is_saved = true`.
+
+A packet that was written before packets said how their sender began counts as a new node's, so a restored node refuses it.
 
 ## What's proved
 **Of a whole system of real nodes and a collector** (src/proved.stet). These hold for any topology, run and overlap of snapshots, whether the nodes are all new or all restored from one snapshot. The network may lose, repeat or reorder packets and pieces, and mix in any from runs with other numbers.

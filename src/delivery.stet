@@ -4,7 +4,7 @@
 import ./node { Node }
 import ./proved { Counts, Origin }
 import ./topology { Channel }
-import ./wire { Packet, Run }
+import ./wire { Packet, Run, SnapshotId }
 
 pub type End = sender | receiver
 
@@ -21,6 +21,7 @@ pub type Step = act(End, Action) | deliver_next
 // The watched channel. Its wire has every packet that has been taken from the sender for it.
 pub data Line {
   run: Run,
+  restored_from: SnapshotId?,
   channel: Channel,
   sent: List<Int>,
   wire: List<Packet<Int>> = [],
@@ -36,7 +37,12 @@ pub fn run_channel(origin: Origin, run: Run, channel: Channel, steps: [Step]) ->
   claim succeeds and result.received == result.sent
   claim succeeds and origin.in_flight(channel).is_prefix_of(result.received)
 
-  var line = Line { run, channel, sent: origin.in_flight(channel) }
+  var line = Line {
+    run,
+    restored_from: origin.snapshot_id(),
+    channel,
+    sent: origin.in_flight(channel),
+  }
 
   // If the channel goes from a process to itself, these are one node.
   var nodes = Map<Text, Node<Counts, Int>>()
@@ -144,6 +150,7 @@ spec fn Line.explains_packets(self, packets: [Packet<Int>]) -> Bool {
   every i, packet in packets {
     (messages, markers) = turn_after(packets, i)
     packet.is_at(@run, @channel, messages, markers)
+      and packet.restored_from == @restored_from
       and if packet.body is :message(message) { @sent.get(messages) == message }
   }
 }
@@ -170,6 +177,7 @@ spec fn Line.explains_receiver(self, node: Node<Counts, Int>) -> Bool {
 
 spec fn Line.explains_node(self, node: Node<Counts, Int>) -> Bool {
   node.run == @run
+    and node.restored_from == @restored_from
     and (node.name != @channel.from or @explains_sender(node))
     and (node.name != @channel.to or @explains_receiver(node))
 }
@@ -184,6 +192,7 @@ spec fn Line.explains_nodes(self, nodes: Map<Text, Node<Counts, Int>>) -> Bool {
 // New markers put just one on the watched channel, and it follows on from what was queued.
 proof fn marker_follows_on(line: Line, before: Node<Counts, Int>, node: Node<Counts, Int>) {
   require line.explains_sender(before) and before.run == line.run and node.run == line.run
+  require node.restored_from == line.restored_from
   require identical(node.sent, before.sent) and node.recorded == before.recorded + 1
   require node.has_queued_markers_since(before)
   claim line.explains_sender(node)
@@ -202,7 +211,7 @@ proof fn only_one_on(channel: Channel, packets: [Packet<Int>], at: Int) {
 }
 
 proof fn one_more(line: Line, packets: [Packet<Int>], packet: Packet<Int>) {
-  require line.explains_packets(packets)
+  require line.explains_packets(packets) and packet.restored_from == line.restored_from
   require packet.is_at(
     line.run,
     line.channel,

@@ -2,20 +2,24 @@
 import ./inlet { Inlet }
 import ./snapshot { Snapshot }
 import ./topology { Channel, Topology, TopologyError }
-import ./wire { ChannelReport, Packet, Piece, Position, ProcessReport, Run, SnapshotNumber }
+import ./wire {
+  ChannelReport, Packet, Piece, Position, ProcessReport, Run, SnapshotId, SnapshotNumber,
+}
 
 // Why a node refused to send or receive. It's left as it was.
 pub type ChannelError =
   | unknown_channel(Channel)  // The node isn't at that end of such a channel.
   | wrong_run(Run)
-  | repeated(Channel)  // The packet was received before.
-  | early(Channel)     // Another that was sent before it hasn't been received.
+  | mixed_restore(Channel)  // Its ends aren't both new, or both restored from the same snapshot.
+  | repeated(Channel)       // The packet was received before.
+  | early(Channel)          // Another that was sent before it hasn't been received.
 
 ChannelError is Shown {
   fn text(self) -> Text {
     match self {
       :unknown_channel(channel) => "this process can't use the channel {channel} that way"
       :wrong_run(run) => "the packet is from another run, {run}"
+      :mixed_restore(channel) => "the two ends of {channel} didn't resume from the same snapshot"
       :repeated(channel) => "a packet on {channel} has already been received"
       :early(channel) => "a packet on {channel} arrived before one that was sent earlier"
     }
@@ -35,6 +39,7 @@ RunReused is Shown {
 pub unique type Node<State: Owned, Message: Owned + Copy> {
   pub readonly name: Text,
   pub readonly run: Run,
+  internal readonly restored_from: SnapshotId? = none,
   // The number of the last snapshot for which the state was recorded. Each outgoing channel has
   // been sent that many markers.
   pub readonly recorded: Size = 0,
@@ -49,6 +54,9 @@ pub unique type Node<State: Owned, Message: Owned + Copy> {
   claim every pub method except [take_packets] { (old @packets).is_prefix_of(@packets) }
   claim every pub method except [take_pieces] { (old @pieces).is_prefix_of(@pieces) }
   claim every pub method { @name == old @name and @run == old @run }
+  // Every packet says how its sender began, and that never changes.
+  claim every packet in @packets { packet.restored_from == @restored_from }
+  claim every pub method { @restored_from == old @restored_from }
 
 pub fn Node.new(topology: Topology, name: Str, run: Run) -> Node<State, Message>
     fails TopologyError {
@@ -79,6 +87,7 @@ pub fn Node.restore(snapshot: Snapshot<State, Message>, name: Str, run: Run) -> 
     fails TopologyError | RunReused {
   claim fails == (run == snapshot.run or not snapshot.topology.processes.has(name))
   claim if succeeds { result.name == name and result.run == run }
+  claim if succeeds { result.is_restored_from(snapshot) }
   claim if succeeds {
     every channel, traffic in snapshot.channels {
       identical(
@@ -99,6 +108,7 @@ pub fn Node.restore(snapshot: Snapshot<State, Message>, name: Str, run: Run) -> 
   if run == snapshot.run { fail RunReused { run } }
 
   var node = Node<State, Message>.new(snapshot.topology, name, run)
+  node.restored_from = SnapshotId { run: snapshot.run, number: snapshot.number }
   for channel, traffic in snapshot.channels {
     invariant node.name == name and node.run == run and node.has_only_reinjected(snapshot)
     invariant node.has_queued_from_zero()
@@ -170,7 +180,14 @@ pub fn Node.send(edit self, channel: Channel, take message: Message) fails Chann
 
   edit count = @sent.get(channel) else fail :unknown_channel(channel)
   position = Position { messages: count, markers: @recorded }
-  @packets.push(Packet { run: @run, channel, position, body: :message(message) })
+  @packets.push(Packet {
+    run: @run,
+    restored_from: @restored_from,
+    channel,
+    position,
+    body: :message(message),
+  })
+
   count += 1
 }
 
@@ -229,9 +246,10 @@ pub fn Node.receive<State: Owned, Message: Owned + Copy, E>(
       )
   }
 
-  Packet { run, channel, position, body } = take packet
+  Packet { run, restored_from, channel, position, body } = take packet
   if run != @run { fail ChannelError.wrong_run(run) }
   edit inlet = @inlets.get(channel) else fail ChannelError.unknown_channel(channel)
+  if restored_from != @restored_from { fail ChannelError.mixed_restore(channel) }
   check_turn(channel, position, inlet.next)
 
   match take body {
@@ -268,7 +286,13 @@ pub fn Node.start_snapshot(edit self, take state: State) -> ignorable SnapshotNu
 
   for channel, count in @sent {
     position = Position { messages: count, markers: @recorded }
-    @packets.push(Packet { run: @run, channel, position, body: :marker })
+    @packets.push(Packet {
+      run: @run,
+      restored_from: @restored_from,
+      channel,
+      position,
+      body: :marker,
+    })
   }
 
   var received = Map<Channel, Size>()
@@ -316,9 +340,14 @@ fn check_turn(channel: Channel, position: Position, expected: Position) fails Ch
 internal spec fn Node.is_new(self, topology: Topology, name: Str, run: Run) -> Bool {
   @name == name
     and @run == run
+    and @restored_from is none
     and @packets.is_empty()
     and (every _, count in @sent { count == 0 })
     and @has_only_sent(topology)
+}
+
+spec fn Node.is_restored_from(self, snapshot: Snapshot<State, Message>) -> Bool {
+  @restored_from is some(id) and id.run == snapshot.run and id.number == snapshot.number
 }
 
 // Whether it has its own channels of the topology, and hasn't received or recorded anything.
@@ -385,9 +414,11 @@ spec fn Node.is_reported_by(self, piece: Piece<State, Message>) -> Bool {
     and every channel, inlet in @inlets { report.received.get(channel) == inlet.next.messages }
 }
 
-// Whether this is the very next packet on one of the node's incoming channels.
+// Whether this is the very next packet on one of the node's incoming channels, from a sender that
+// began as it did.
 spec fn Node.expects(self, packet: Packet<Message>) -> Bool {
   packet.run == @run
+    and packet.restored_from == @restored_from
     and @inlets.get(packet.channel) is some(inlet)
     and inlet.next == packet.position
 }

@@ -8,7 +8,7 @@ import ./collector { Collector }
 import ./node { Node }
 import ./snapshot { Mismatch, Snapshot }
 import ./topology { Channel, Topology }
-import ./wire { Packet, Piece, ProcessReport, Run, SnapshotNumber }
+import ./wire { Packet, Piece, ProcessReport, Run, SnapshotId, SnapshotNumber }
 
 pub data Counts { sent: Size, received: Size }
 
@@ -137,6 +137,11 @@ pub fn Origin.topology(self) -> Topology {
     :fresh(topology) => topology
     :restored(snapshot) => snapshot.topology
   }
+}
+
+pub fn Origin.snapshot_id(self) -> SnapshotId? {
+  :restored(snapshot) = self else return none
+  SnapshotId { run: snapshot.run, number: snapshot.number }
 }
 
 pub fn Origin.in_flight(self, channel: Channel) -> List<Int> {

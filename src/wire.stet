@@ -14,7 +14,14 @@ pub type Body<Message> = message(Message) | marker
 
 // What travels on a channel. It says where it belongs, so that a transport that loses, repeats or
 // reorders it is caught before it can spoil a snapshot.
-pub data Packet<Message> { run: Run, channel: Channel, position: Position, body: Body<Message> }
+pub data Packet<Message> {
+  run: Run,
+  channel: Channel,
+  position: Position,
+  body: Body<Message>,
+  // The snapshot that its sender resumed from, or none if that's a new node.
+  restored_from: SnapshotId? = none,
+}
 
 // Without is_saved, a message's version would be left out, and a later build would misread it.
 Packet<Message: Json> is Json { is_saved = true }
@@ -22,6 +29,9 @@ Packet<Message: Bytes<For>> is Bytes { is_saved = true }
 
 // The snapshots of a run are numbered from 1. Each channel carries their markers in that order.
 pub type SnapshotNumber = Size where it >= 1
+
+// Tells a snapshot from every other, including those of other runs.
+pub data SnapshotId { run: Run, number: SnapshotNumber }
 
 // A process at the cut, with the number of messages that had passed each of its channels' ends.
 pub data ProcessReport<State> {

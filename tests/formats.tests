@@ -77,3 +77,13 @@ test "plain values will do as states and messages, and a message of none isn't a
   pieces = node.take_pieces()
   expect pieces.map(piece => format.carry(piece)) == pieces
 }
+
+test "a restored node's packets still say where it began, once they've been written and read" {
+  format = each(Format.all)
+  var node = Node.restore(snapshot_through(format), "a", run: 2)
+  node.start_snapshot(Shop { stock: 7 })
+  delivered = node.take_packets()
+    .filter_map(packet => { node.receive(format.carry(packet), () => Shop { stock: 0 }) })
+
+  expect delivered == [Order { count: 3 }]
+}

@@ -1,7 +1,9 @@
 // Ann and Bob have $200 between them. A state is a balance, and a message is an amount.
+import json
 import snapshots { Channel, ChannelError, Collector, Node, Snapshot, Topology }
 
 const to_ann = Channel { from: "bob", to: "ann" }
+const to_bob = Channel { from: "ann", to: "bob" }
 
 fn bank() -> Topology { Topology.mesh(["ann", "bob"]) }
 
@@ -47,11 +49,54 @@ test "processes that are restored from different snapshots refuse each other's p
   (first, second) = two_snapshots()
   var ann = Account.restore(second, "ann", run: 2), bob = Account.restore(first, "bob", run: 2)
   reinjected = bob.node.take_packets()[0]
-  expect ann.node.receive(reinjected, not_asked) fails ChannelError(_)
+  for _ in 0..2 {
+    expect ann.node.receive(reinjected, not_asked) fails :mixed_restore(to_ann)
+  }
+
+  ann.node.start_snapshot(ann.balance)
+  marker = ann.node.take_packets()[0]
+  expect bob.node.receive(marker, not_asked) fails :mixed_restore(to_bob)
+  expect bob.node.take_packets().is_empty() and bob.node.take_pieces().is_empty()
 }
 
-test "a restored process and a new one refuse each other's packets" {
-  (first, _) = two_snapshots()
-  var ann = Account.restore(first, "ann", run: 3), bob = Account.open("bob", run: 3)
-  expect audit(edit ann, edit bob) fails ChannelError(_)
+test "a mixed restore is checked after the run and the channel, and before the turn" {
+  (first, second) = two_snapshots()
+  var ann = Account.restore(second, "ann", run: 2), bob = Account.restore(first, "bob", run: 2)
+  var earlier = Account.open("bob", run: 1)
+  earlier.node.send(to_ann, 30)
+  expect ann.hear_from(edit earlier) fails :wrong_run(1)
+
+  ann.node.send(to_bob, 5)
+  ann.node.send(to_bob, 6)
+  early = ann.node.take_packets()[1]
+  expect bob.node.receive(early, not_asked) fails :mixed_restore(to_bob)
+
+  var other_bob = Account.open("bob", run: 2)
+  expect other_bob.hear_from(edit bob) fails :unknown_channel(to_ann)
 }
+
+test "a restored process refuses one that's new, or from another run's snapshot, and is refused" {
+  var ann = Account.restore(two_snapshots().0, "ann", run: 3)
+  var bob = if each(true, false) {
+    Account.open("bob", run: 3)
+  } else {
+    Account.restore(two_snapshots(run: 2).0, "bob", run: 3)
+  }
+
+  ann.node.send(to_bob, 5)
+  bob.node.send(to_ann, 5)
+  expect ann.hear_from(edit bob) fails :mixed_restore(to_ann)
+  expect bob.hear_from(edit ann) fails :mixed_restore(to_bob)
+}
+
+test "a copy of a snapshot is the same snapshot" {
+  (first, _) = two_snapshots()
+  read_back = json.decode<Snapshot<Int, Int>>(json.encode(first))
+  var ann = Account.restore(first, "ann", run: 3), bob = Account.restore(read_back, "bob", run: 3)
+  ann.hear_from(edit bob)
+  next = audit(edit ann, edit bob)
+  expect next.states.values() == [130, 70] and next.to_reinject().is_empty()
+}
+
+expect "{ChannelError.mixed_restore(to_ann)}"
+  == "the two ends of bob -> ann didn't resume from the same snapshot"

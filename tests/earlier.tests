@@ -1,0 +1,83 @@
+// Reads what the package wrote before packets said how their sender began. In run 2, a new node
+// whose state was 70 sent itself 30, and took a snapshot.
+import bytes { Bytes }
+import codec
+import json { Json }
+import snapshots { Channel, Collector, Node, Packet, Piece, Snapshot, Topology }
+
+const own = Channel { from: "a", to: "a" }
+
+fn read_either<T: Json + Bytes<bytes.Anywhere> + Owned>(as_json: Str, as_hex: Str) -> T {
+  if each(true, false) { return json.decode<T>(as_json) }
+  bytes.try_decode<T>(codec.from_hex(as_hex) else panic("not hex")) else panic("unreadable")
+}
+
+fn old_message() -> Packet<Int> {
+  read_either<Packet<Int>>(
+    `{"run":2,"channel":{"from":"a","to":"a","label":""},"position":{"messages":0,`
+      + `"markers":0},"body":{"message":30}}`,
+    "8407646673dfa245dd0283610ab8156ae14161416140c1162c181e82b6455af60000",
+  )
+}
+
+fn old_marker() -> Packet<Int> {
+  read_either<Packet<Int>>(
+    `{"run":2,"channel":{"from":"a","to":"a","label":""},"position":{"messages":1,`
+      + `"markers":0},"body":"marker"}`,
+    "8407646673dfa245dd0283610ab8156ae14161416140c06f8682b6455af60100",
+  )
+}
+
+fn old_process_piece() -> Piece<Int, Int> {
+  read_either<Piece<Int, Int>>(
+    `{"run":2,"number":1,"report":{"process":{"name":"a","state":70,"sent":[[{"from":"a",`
+      + `"to":"a","label":""},1]],"received":[[{"from":"a","to":"a","label":""},0]]}}}`,
+    "83502d0764766bc193d184df301e36c74a1ecd41616283610ab8156ae141614161400018466283610ab8156a"
+      + "e14161416140010201",
+  )
+}
+
+fn old_channel_piece() -> Piece<Int, Int> {
+  read_either<Piece<Int, Int>>(
+    `{"run":2,"number":1,"report":{"channel":{"channel":{"from":"a","to":"a","label":""},`
+      + `"in_flight":[30]}}}`,
+    "83502d0764766bc166738266737c9583610ab8156ae14161416140411e0201",
+  )
+}
+
+fn old_snapshot() -> Snapshot<Int, Int> {
+  read_either<Snapshot<Int, Int>>(
+    `{"run":2,"number":1,"topology":{"processes":["a"],"channels":[{"from":"a","to":"a",`
+      + `"label":""}]},"states":{"a":70},"channels":[[{"from":"a","to":"a","label":""},{"sent":1,`
+      + `"received":0,"in_flight":[30]}]]}`,
+    "852d3d0764766b9d9334aa624161184602016283610ab8156ae14161416140831e367c951ecd00411e01829d"
+      + "93b5ff6183610ab8156ae14161416140614161",
+  )
+}
+
+test "an old packet is delivered by a new node of its run" {
+  var node = Node<Int, Int>.new(Topology(["a"], [own]), "a", 2)
+  expect node.receive(old_message(), () => 0) == 30
+  expect node.receive(old_marker(), () => 0) is none and node.recorded == 1
+}
+
+test "an old packet is refused by a restored node of its run" {
+  topology = Topology(["a"], [own])
+  var first = Node<Int, Int>.new(topology, "a", 1), collector = Collector<Int, Int>.new(topology, 1)
+  first.start_snapshot(100)
+  for packet in first.take_packets() { _ = first.receive(packet, () => 0) }
+  snapshot = first.take_pieces().filter_map(piece => collector.add(piece))[0]
+
+  var node = Node.restore(snapshot, "a", run: 2)
+  expect node.receive(each(old_message(), old_marker()), () => 0) fails :mixed_restore(own)
+}
+
+test "old pieces make the old snapshot, which can be restored" {
+  var collector = Collector<Int, Int>.new(Topology(["a"], [own]), 2)
+  snapshot = old_snapshot()
+  expect collector.add(old_process_piece()) is none
+  expect collector.add(old_channel_piece()) == snapshot and snapshot.states["a"] == 70
+
+  var node = Node.restore(snapshot, "a", run: 3)
+  expect node.take_packets().filter_map(packet => node.receive(packet, () => 0)) == [30]
+}
