@@ -58,6 +58,7 @@ The package can't tell if you repeat an earlier run's number. Messages can then 
 | `node.send(channel, message)` | Queues a message. |
 | `node.receive(packet, local_state)` | Returns the message, or none for a marker. It fails, and changes nothing, if the packet is early, repeated, from another run or from a node that didn't begin alike. |
 | `node.start_snapshot(state)` | Starts the next snapshot, and returns its number. Processes that start the same number at once share one snapshot. |
+| `node.copies_held()` | Counts the messages that the node is keeping for its recordings. Each counts once, however many snapshots need it. Those in queued packets and pieces don't count. |
 | `node.take_packets()`, `node.take_pieces()` | Return what's waiting to be carried. |
 | `collector.add(piece)` | Returns the snapshot if that was its last piece. |
 | `collector.progress(number)`, `collector.incomplete()` | Say which processes and channels haven't reported, and which snapshots are waiting. `progress(0)` is closed. |

@@ -312,6 +312,16 @@ pub fn Node.start_snapshot(edit self, take state: State) -> ignorable SnapshotNu
   @recorded
 }
 
+// How many messages it's keeping for its recordings. Each counts once, however many snapshots need
+// it, and those in queued packets and pieces don't count.
+pub fn Node.copies_held(self) -> Size {
+  claim result == @inlets.values().sum(inlet => inlet.log.size)
+
+  var copies = 0
+  for _, inlet in @inlets { copies += inlet.log.size }
+  copies
+}
+
 // Removes the packets that are waiting to go out. Carry each to the process packet.channel.to, and
 // keep those of each channel in this order.
 pub fn Node.take_packets(edit self) -> List<Packet<Message>> {

@@ -147,3 +147,26 @@ test "a marker can be given again if the state couldn't be had" {
   expect b.receive(packets[0], () => 5) is none
   expect take_summaries(edit b) == ["1: b is 5", "1: a -> b has []"]
 }
+
+test "a copy counts once, from the cut until the last marker that it's waiting for" {
+  other = Channel { ..ab, label: "other" }
+  topology = Topology(["a", "b"], [ab, other])
+  var a = Node<Int, Text>.new(topology, "a", 1), b = Node<Int, Text>.new(topology, "b", 1)
+  a.send(ab, "before")
+  _ = carry(edit a, edit b)
+  b.start_snapshot(0)
+  b.start_snapshot(0)
+  expect b.copies_held() == 0
+
+  a.send(ab, "one")
+  a.send(other, "two")
+  expect a.copies_held() == 0
+  _ = carry(edit a, edit b)
+  expect b.copies_held() == 2
+
+  for still_held in [2, 0] {
+    a.start_snapshot(0)
+    _ = carry(edit a, edit b)
+    expect b.copies_held() == still_held
+  }
+}
