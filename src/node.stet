@@ -43,6 +43,8 @@ pub unique type Node<State: Owned, Message: Owned + Copy> {
   // The number of the last snapshot for which the state was recorded. Each outgoing channel has
   // been sent that many markers.
   pub readonly recorded: Size = 0,
+  // This snapshot and all older ones have been given up.
+  internal readonly abandoned: Size = 0,
   internal readonly sent: Map<Channel, Size>,
   internal readonly inlets: Map<Channel, Inlet<Message>>,
   internal readonly packets: List<Packet<Message>> = [],
@@ -311,6 +313,9 @@ pub fn Node.start_snapshot(edit self, take state: State) -> ignorable SnapshotNu
   @pieces.push(Piece { run: @run, number: @recorded, report: :process(report) })
   @recorded
 }
+
+// Gives up on this snapshot and all older ones, whether or not it has recorded them.
+pub fn Node.abandon_through(edit self, number: Size) { @abandoned = max(@abandoned, number) }
 
 // How many messages it's keeping for its recordings. Each counts once, however many snapshots need
 // it, and those in queued packets and pieces don't count.
