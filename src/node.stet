@@ -50,8 +50,11 @@ pub unique type Node<State: Owned, Message: Owned + Copy> {
   internal readonly packets: List<Packet<Message>> = [],
   internal readonly pieces: List<Piece<State, Message>> = [],
 }
-  // A channel is being recorded for just those snapshots whose markers it hasn't brought.
-  claim every _, inlet in @inlets { inlet.next.markers + inlet.cuts.size == @recorded }
+  // A channel is being recorded for just those snapshots that haven't been given up, and whose
+  // markers it hasn't brought. An inlet keeps no copy that its recordings don't need.
+  claim every _, inlet in @inlets {
+    inlet.cuts.size == max(@recorded - max(inlet.next.markers, @abandoned), 0)
+  }
   // What's queued stays queued, in its place, until it's taken.
   claim every pub method except [take_packets] { (old @packets).is_prefix_of(@packets) }
   claim every pub method except [take_pieces] { (old @pieces).is_prefix_of(@pieces) }

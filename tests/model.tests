@@ -15,6 +15,7 @@ type Step =
   | send(u8)
   | deliver(u8)
   | start(Who)
+  | give_up(Who, u8)
   | take_packets(Who)
   | take_pieces(Who)
   | collect(u8)
@@ -27,6 +28,29 @@ type Pace = prompt | lazy
 
 // Every message is a different number.
 data History { sent: List<(Channel, Int)> = [], received: List<(Channel, Int)> = [] }
+
+// What one process has done about this run's snapshots.
+data Ledger {
+  // The state that it supplied for each snapshot that it recorded.
+  supplied: Map<Size, History> = Map(),
+  given_up: Size = 0,
+  // The pieces that should be queued: each one's snapshot, and its channel unless it's the state.
+  queued: List<(Size, Channel?)> = [],
+}
+
+fn Ledger.last_recorded(self) -> Size { @supplied.keys().last() else 0 }
+
+fn Ledger.next_number(self) -> Size {
+  var number = 1
+  while @supplied.has(number) or number <= @given_up { number += 1 }
+  number
+}
+
+fn Ledger.record(edit self, number: Size, state: History) {
+  expect number == @next_number()
+  @supplied[number] = state
+  @queued.push((number, none))
+}
 
 type World {
   topology: Topology,
@@ -41,8 +65,11 @@ type World {
   on_wire: List<Packet<Int>> = [],
   all_packets: List<Packet<Int>> = [],
   in_mail: List<Piece<History, Int>> = [],
-  // For each process, the states that it has supplied in this run.
-  supplied: List<List<History>>,
+  ledgers: List<Ledger>,
+  // How many markers each channel has delivered in this run.
+  markers: Map<Channel, Size> = Map(),
+  // The snapshots of this run that a process gave up before it had made all of its pieces.
+  spoiled: Set<Size> = Set(),
   // For each snapshot of this run, what the collector hasn't been given.
   missing: Map<Size, Missing> = Map(),
   snapshots: List<Snapshot<History, Int>> = [],
@@ -63,7 +90,7 @@ fn World.new(count: Count, links: [Link], pace: Pace) -> World {
     collector: Collector.new(topology, 1),
     histories: List.filled(count, History {}),
     resumed_from: List.filled(count, History {}),
-    supplied: List.filled(count, []),
+    ledgers: List.filled(count, Ledger {}),
   }
 }
 
@@ -89,6 +116,7 @@ fn World.step(edit self, step: Step) {
       @deliver(@on_wire[at].channel)
     }
     :start(who) => @start(who % @nodes.size)
+    :give_up(who, choice) => @give_up(who % @nodes.size, choice)
     :take_packets(who) => @take_packets(who % @nodes.size)
     :take_pieces(who) => @take_pieces(who % @nodes.size)
     :collect(choice) => if pick(@in_mail.size, choice) is some(at) { @collect(at) }
@@ -112,7 +140,16 @@ fn World.take_packets(edit self, who: Int) {
   @all_packets.extend(packets)
 }
 
-fn World.take_pieces(edit self, who: Int) { @in_mail.append(@nodes[who].take_pieces()) }
+fn World.take_pieces(edit self, who: Int) {
+  pieces = @nodes[who].take_pieces()
+  taken = pieces.map(piece => {
+    channel: Channel? = if piece.report is :channel(report) { report.channel } else { none }
+    (Size(piece.number), channel)
+  })
+
+  expect taken == replace(edit @ledgers[who].queued, [])
+  @in_mail.append(pieces)
+}
 
 fn World.send(edit self, channel: Channel) {
   @next_message += 1
@@ -121,25 +158,66 @@ fn World.send(edit self, channel: Channel) {
 }
 
 fn World.start(edit self, who: Int) {
-  @supplied[who].push(@histories[who])
-  expect @nodes[who].start_snapshot(@histories[who]) == @supplied[who].size
+  @ledgers[who].record(@nodes[who].start_snapshot(@histories[who]), @histories[who])
+  @check_node(who)
+}
+
+fn World.incoming(self, who: Int) -> List<Channel> {
+  @topology.channels.keys().filter(channel => channel.to == names[who])
+}
+
+fn World.markers_on(self, channel: Channel) -> Size { @markers.get(channel) else 0 }
+
+// The number is near the process's next, on either side of it.
+fn World.give_up(edit self, who: Int, choice: u8) {
+  through = max(@ledgers[who].next_number() + 1 - Int(choice) % 6, 0)
+  for number in @ledgers[who].given_up + 1..=through {
+    is_done = @ledgers[who].supplied.has(number)
+      and @incoming(who).all(channel => @markers_on(channel) >= number)
+    if not is_done { @spoiled.add(number) }
+    @ledgers[who].given_up = number
+  }
+
+  @nodes[who].abandon_through(through)
+  @check_node(who)
+}
+
+// A node holds each message that came after the cut of a snapshot which it hasn't given up, and
+// whose marker that channel hasn't brought.
+fn World.check_node(self, who: Int) {
+  ledger = @ledgers[who]
+  var needed = Set<Int>()
+  for channel in @incoming(who) {
+    for number, state in ledger.supplied {
+      if number <= ledger.given_up or number <= @markers_on(channel) { continue }
+      needed.extend(on(channel, @histories[who].received[state.received.size..]))
+    }
+  }
+
+  expect @nodes[who].copies_held() == needed.size
+  expect @nodes[who].recorded == ledger.last_recorded()
 }
 
 fn World.deliver(edit self, channel: Channel) {
   who = index_of(channel.to)
   packet = @on_wire.remove(@on_wire.find_where(it => it.channel == channel) else panic("empty"))
   is_marker = packet.body is :marker
+  if is_marker { @markers[channel] = @markers_on(channel) + 1 }
+  latest = @markers_on(channel)
   message = @nodes[who].receive(packet, () => {
-    @supplied[who].push(@histories[who])
+    @ledgers[who].record(latest, @histories[who])
     copy @histories[who]
   })
 
   expect (message is none) == is_marker
+  if is_marker and latest > @ledgers[who].given_up { @ledgers[who].queued.push((latest, channel)) }
   if message is some(number) {
     sent = on(channel, @histories[index_of(channel.from)].sent)
     expect number == sent[on(channel, @histories[who].received).size]
     @histories[who].received.push((channel, number))
   }
+
+  @check_node(who)
 }
 
 // Tries any packet that was ever sent, apart from one whose turn it is.
@@ -186,7 +264,7 @@ fn World.check(self, snapshot: Snapshot<History, Int>) {
   expect snapshot.states.keys() == @names()
   expect snapshot.channels.keys() == @topology.channels.keys()
   for who, name in @names() {
-    expect snapshot.states[name] == @supplied[who][snapshot.number - 1]
+    expect snapshot.states[name] == @ledgers[who].supplied[snapshot.number]
   }
 
   for channel in @topology.channels {
@@ -212,24 +290,38 @@ fn World.restore(edit self, snapshot: Snapshot<History, Int>) {
   @resumed_from = @histories
   @collector = Collector.new(@topology, @run)
   @on_wire.clear()
-  @supplied = List.filled(@nodes.size, [])
+  @ledgers = List.filled(@nodes.size, Ledger {})
+  @markers.clear()
+  @spoiled.clear()
   @missing.clear()
 }
 
-// Lets everything arrive, and starts each snapshot wherever its markers couldn't reach.
+// Lets everything arrive, and starts each snapshot wherever its markers couldn't reach. If the
+// latest was given up, it takes one more. Every snapshot that isn't spoiled then has to complete.
 fn World.settle(edit self) {
   @pace = :prompt
   @empty_nodes()
-  latest = @supplied.map(states => states.size).max() else panic("no processes")
+  reached = @ledgers.map(ledger => ledger.next_number() - 1).max() else panic("no processes")
+  latest = if @ledgers.any(ledger => ledger.given_up == max(reached, 1)) {
+    reached + 1
+  } else {
+    reached
+  }
+
   for who in 0..@nodes.size {
     while not @on_wire.is_empty() { @step(:deliver(0)) }
-    while @supplied[who].size < latest { @step(:start(who)) }
+    while @ledgers[who].last_recorded() < latest { @step(:start(who)) }
   }
 
   while not @on_wire.is_empty() { @step(:deliver(0)) }
   while not @in_mail.is_empty() { @step(:collect(0)) }
-  expect @snapshots.count(snapshot => snapshot.run == @run) == latest
-  expect @collector.incomplete().is_empty()
+  for number in 1..=latest {
+    completed = @snapshots.count(snapshot => snapshot.run == @run and snapshot.number == number)
+    expect completed == if @spoiled.has(number) { 0 } else { 1 }
+  }
+
+  expect @collector.incomplete().all(number => @spoiled.has(number))
+  expect @nodes.all(node => node.copies_held() == 0)
   for channel in @topology.channels {
     sent = on(channel, @histories[index_of(channel.from)].sent)
     expect on(channel, @histories[index_of(channel.to)].received) == sent
@@ -261,7 +353,12 @@ test "one start is enough just when the topology says so" (links: List<Link>, wh
 // Generated lists are seldom long enough to finish a snapshot and then restore it.
 fn long_run(count: Count, links: [Link], seed: Int, steps: Size) {
   var rng = random.new(seed), world = World.new(count, links, each(Pace.all))
+  gives_up = each(false, true)
   for _ in 0..steps {
+    if gives_up and rng.below(60) == 0 {
+      world.step(:give_up(rng.below(count), u8(rng.below(256))))
+    }
+
     if world.pace is :lazy and rng.below(2) == 0 {
       who = rng.below(count)
       world.step(if rng.below(2) == 0 { :take_packets(who) } else { :take_pieces(who) })
