@@ -57,7 +57,8 @@ The package can't tell if you repeat an earlier run's number. Messages can then 
 | `Node<State, Message>.new(topology, name, run)` | Wraps one process's channels. Like `Node.restore`, it looks through the whole topology. |
 | `node.send(channel, message)` | Queues a message. |
 | `node.receive(packet, local_state)` | Returns the message, or none for a marker. It fails, and changes nothing, if the packet is early, repeated, from another run or from a node that didn't begin alike. |
-| `node.start_snapshot(state)` | Starts the next snapshot, and returns its number. Processes that start the same number at once share one snapshot. |
+| `node.start_snapshot(state)` | Starts the first snapshot that the node has neither recorded nor given up, and returns its number. Processes that start the same number at once share one snapshot. |
+| `node.abandon_through(number)` | [Gives up](#giving-snapshots-up) that snapshot and the older ones, whether or not the node has recorded them. With 0, or a number that's already given up, it does nothing. |
 | `node.copies_held()` | Counts the messages that the node is keeping for its recordings. Each counts once, however many snapshots need it. Those in queued packets and pieces don't count. |
 | `node.take_packets()`, `node.take_pieces()` | Return what's waiting to be carried. |
 | `collector.add(piece)` | Returns the snapshot if that was its last piece. |
@@ -70,6 +71,13 @@ The package can't tell if you repeat an earlier run's number. Messages can then 
 Packets, pieces and snapshots can be written as JSON or bytes if your state and message types can. They carry those types' versions, so a later build upgrades what an earlier one wrote (`stet doc HOW.migrate`). If you save one inside a type of your own, that type needs `is_saved = true`.
 
 A packet that was written before packets said how their sender began counts as a new node's, so a restored node refuses it.
+
+## Giving snapshots up
+A node keeps a copy of each message from a snapshot's cut until that channel's marker arrives. If it never does, `node.copies_held()` keeps growing. Call `abandon_through` on the collector and on whichever nodes you can reach, at any time. Each acts only for itself, and later snapshots complete whether or not the others were told.
+
+The node lets go of the copies that only those snapshots needed, and makes no more copies or pieces for them. What it has already queued stays queued. It still passes their markers on, without asking for the local state.
+
+The call is quick however large the number, but **the next `start_snapshot` may cost as much as starting every number that it skips.** It sends each one's markers, and nodes that weren't told record each one. So give up through a number that has been used, and not through a billion to mean "all".
 
 ## What's proved
 **Of a whole system of real nodes and a collector** (src/proved.stet). These hold for any topology, run and overlap of snapshots, whether the nodes are all new or all restored from one snapshot. The network may lose, repeat or reorder packets and pieces, and mix in any from runs with other numbers.

@@ -40,16 +40,20 @@ pub unique type Node<State: Owned, Message: Owned + Copy> {
   pub readonly name: Text,
   pub readonly run: Run,
   internal readonly restored_from: SnapshotId? = none,
-  // The number of the last snapshot for which the state was recorded. Each outgoing channel has
-  // been sent that many markers.
+  // The number of the last snapshot for which the state was recorded.
   pub readonly recorded: Size = 0,
   // This snapshot and all older ones have been given up.
   internal readonly abandoned: Size = 0,
+  // How many markers each outgoing channel has been sent.
+  internal readonly marked: Size = 0,
   internal readonly sent: Map<Channel, Size>,
   internal readonly inlets: Map<Channel, Inlet<Message>>,
   internal readonly packets: List<Packet<Message>> = [],
   internal readonly pieces: List<Piece<State, Message>> = [],
 }
+  // Markers go out for each snapshot that's recorded, and otherwise only for those given up.
+  claim @recorded <= @marked <= max(@recorded, @abandoned)
+  claim every _, inlet in @inlets { inlet.next.markers <= @marked }
   // A channel is being recorded for just those snapshots that haven't been given up, and whose
   // markers it hasn't brought. An inlet keeps no copy that its recordings don't need.
   claim every _, inlet in @inlets {
@@ -59,6 +63,7 @@ pub unique type Node<State: Owned, Message: Owned + Copy> {
   claim every pub method except [take_packets] { (old @packets).is_prefix_of(@packets) }
   claim every pub method except [take_pieces] { (old @pieces).is_prefix_of(@pieces) }
   claim every pub method { @name == old @name and @run == old @run }
+  claim every pub method except [abandon_through] { @abandoned == old @abandoned }
   // Every packet says how its sender began, and that never changes.
   claim every packet in @packets { packet.restored_from == @restored_from }
   claim every pub method { @restored_from == old @restored_from }
@@ -163,7 +168,7 @@ pub fn Node.send(edit self, channel: Channel, take message: Message) fails Chann
     @packets.size == old @packets.size + 1
       and identical(@packets[..old @packets.size], old @packets)
       and identical(@packets[old @packets.size].body, :message(old message))
-      and @packets[old @packets.size].is_at(@run, channel, (old @sent)[channel], @recorded)
+      and @packets[old @packets.size].is_at(@run, channel, (old @sent)[channel], @marked)
   }
 
   claim if succeeds {
@@ -184,7 +189,7 @@ pub fn Node.send(edit self, channel: Channel, take message: Message) fails Chann
   }
 
   edit count = @sent.get(channel) else fail :unknown_channel(channel)
-  position = Position { messages: count, markers: @recorded }
+  position = Position { messages: count, markers: @marked }
   @packets.push(Packet {
     run: @run,
     restored_from: @restored_from,
@@ -197,8 +202,9 @@ pub fn Node.send(edit self, channel: Channel, take message: Message) fails Chann
 }
 
 // Returns the packet's message, or none if it's a marker. A snapshot's first marker calls
-// local_state, whose answer has to reflect every message that this node has sent or returned, and
-// no others. If that fails, nothing has changed, and the packet can be given again.
+// local_state, unless the snapshot has been given up. The answer has to reflect every message that
+// this node has sent or returned, and no others. If that fails, nothing has changed, and the packet
+// can be given again.
 pub fn Node.receive<State: Owned, Message: Owned + Copy, E>(
   edit self,
   take packet: Packet<Message>,
@@ -226,28 +232,43 @@ pub fn Node.receive<State: Owned, Message: Owned + Copy, E>(
   // A message queues nothing.
   claim if arrived.body is :message(_) { identical(self, Node { ..before, inlets: @inlets }) }
 
-  // A snapshot's first marker is passed on, and has the process report. A later one does neither.
+  // A snapshot's first marker is passed on, and a later one isn't.
+  spec is_first = arrived.position.markers == before.marked
   claim if arrived.body is :marker and succeeds {
-    if arrived.position.markers == before.recorded {
-      @recorded == before.recorded + 1
+    if is_first {
+      @marked == before.marked + 1
+        and @has_queued_one_marker_each(before)
         and @has_queued_markers_since(before)
-        and @pieces.size == before.pieces.size + 2
-        and @is_reported_by(@pieces[before.pieces.size])
     } else {
-      @recorded == before.recorded
-        and identical(@packets, before.packets)
-        and @pieces.size == before.pieces.size + 1
+      @marked == before.marked and identical(@packets, before.packets)
     }
   }
 
-  // Every marker has its channel report what was recorded.
-  claim if arrived.body is :marker and succeeds {
+  // If the snapshot has been given up, the state isn't needed, and nothing is recorded or reported.
+  spec is_given_up = arrived.position.markers < before.abandoned
+  claim if arrived.body is :marker and is_given_up and before.expects(arrived) {
+    succeeds and @recorded == before.recorded and identical(@pieces, before.pieces)
+  }
+
+  // Otherwise the first marker has the process report, and a later one doesn't.
+  claim if arrived.body is :marker and succeeds and not is_given_up {
+    if is_first {
+      @recorded == @marked
+        and @pieces.size == before.pieces.size + 2
+        and @is_reported_by(@pieces[before.pieces.size])
+    } else {
+      @recorded == before.recorded and @pieces.size == before.pieces.size + 1
+    }
+  }
+
+  // And every marker has its channel report what was recorded.
+  claim if arrived.body is :marker and succeeds and not is_given_up {
     @pieces.last() is some(piece)
       and piece.is_channel(
         @run,
         arrived.position.markers + 1,
         arrived.channel,
-        before.inlets[arrived.channel].log,
+        before.inlets[arrived.channel].log.items(),
       )
   }
 
@@ -262,6 +283,11 @@ pub fn Node.receive<State: Owned, Message: Owned + Copy, E>(
       inlet.accept_message(message)
       message
     }
+    :marker if position.markers < @abandoned => {
+      if position.markers == @marked { @skip_snapshot() }
+      @inlets[channel].skip_marker()
+      none
+    }
     :marker => {
       number = position.markers + 1
       if number > @recorded { @start_snapshot(local_state()) }
@@ -272,14 +298,18 @@ pub fn Node.receive<State: Owned, Message: Owned + Copy, E>(
   }
 }
 
-// Records the state for the next snapshot, queues its markers, and returns its number. Processes
-// that start the same number before its markers reach them all take part in one snapshot.
+// Records the state for the first snapshot that it has neither recorded nor given up, queues its
+// markers, and returns its number. Processes that start the same number before its markers reach
+// them all take part in one snapshot. Each number that's skipped costs a marker on every outgoing
+// channel, since the other nodes may not have given it up.
 pub fn Node.start_snapshot(edit self, take state: State) -> ignorable SnapshotNumber {
-  claim result == @recorded and @recorded == old @recorded + 1
+  claim result == @recorded and @recorded == max(old @recorded, @abandoned) + 1
+  claim @marked == @recorded and @abandoned == old @abandoned
   claim @name == old @name and @run == old @run and identical(@sent, old @sent)
 
-  // Each outgoing channel gets a marker, behind all that was sent on it.
+  // Each outgoing channel gets the markers that it hasn't had, behind all that was sent on it.
   claim @has_queued_markers_since(old self)
+  claim if @marked == old @marked + 1 { @has_queued_one_marker_each(old self) }
 
   // Each incoming channel starts a recording.
   claim every channel: Channel { @inlets.has(channel) == (old @inlets).has(channel) }
@@ -289,16 +319,9 @@ pub fn Node.start_snapshot(edit self, take state: State) -> ignorable SnapshotNu
   claim @pieces[old @pieces.size].is_state(@run, result, @name, old state)
   claim @is_reported_by(@pieces[old @pieces.size])
 
-  for channel, count in @sent {
-    position = Position { messages: count, markers: @recorded }
-    @packets.push(Packet {
-      run: @run,
-      restored_from: @restored_from,
-      channel,
-      position,
-      body: :marker,
-    })
-  }
+  while @marked < @abandoned { @skip_snapshot() }
+  @packets.append(@next_markers())
+  @marked += 1
 
   var received = Map<Channel, Size>()
   for channel, edit inlet in @inlets {
@@ -311,14 +334,28 @@ pub fn Node.start_snapshot(edit self, take state: State) -> ignorable SnapshotNu
     inlet.start_recording()
   }
 
-  @recorded += 1
+  @recorded = @marked
   report = ProcessReport { name: @name, state, sent: @sent, received }
   @pieces.push(Piece { run: @run, number: @recorded, report: :process(report) })
   @recorded
 }
 
-// Gives up on this snapshot and all older ones, whether or not it has recorded them.
-pub fn Node.abandon_through(edit self, number: Size) { @abandoned = max(@abandoned, number) }
+// Gives up on this snapshot and all older ones, whether or not it has recorded them. It keeps no
+// more copies for them and makes no more pieces of them, but still passes their markers on.
+pub fn Node.abandon_through(edit self, number: Size) {
+  claim @abandoned == max(old @abandoned, number)
+  claim if number <= old @abandoned { identical(self, old self) }
+
+  // It queues nothing, and each channel keeps its place and its later recordings.
+  claim identical(self, Node { ..old self, abandoned: @abandoned, inlets: @inlets })
+  claim every channel: Channel { @inlets.has(channel) == (old @inlets).has(channel) }
+  claim every channel, inlet in @inlets { inlet.is_tail_of((old @inlets)[channel]) }
+
+  if number <= @abandoned { return }
+  @abandoned = number
+  later_snapshots = max(@recorded - number, 0)
+  for _, edit inlet in @inlets { inlet.keep_newest(later_snapshots) }
+}
 
 // How many messages it's keeping for its recordings. Each counts once, however many snapshots need
 // it, and those in queued packets and pieces don't count.
@@ -343,6 +380,23 @@ pub fn Node.take_pieces(edit self) -> List<Piece<State, Message>> {
   claim identical(result, old @pieces) and identical(self, Node { ..old self, pieces: [] })
 
   replace(edit @pieces, [])
+}
+
+// Sends the next snapshot's markers without recording it.
+fn Node.skip_snapshot(edit self) {
+  proved require @marked < @abandoned
+  claim identical(self, Node { ..old self, marked: @marked, packets: @packets })
+  claim @marked == old @marked + 1 and @has_queued_one_marker_each(old self)
+
+  @packets.append(@next_markers())
+  @marked += 1
+}
+
+fn Node.next_markers(self) -> List<Packet<Message>> {
+  @sent.map((channel, count) => {
+    position = Position { messages: count, markers: @marked }
+    Packet { run: @run, restored_from: @restored_from, channel, position, body: :marker }
+  })
 }
 
 fn check_turn(channel: Channel, position: Position, expected: Position) fails ChannelError {
@@ -371,6 +425,7 @@ spec fn Node.is_restored_from(self, snapshot: Snapshot<State, Message>) -> Bool 
 // Whether it has its own channels of the topology, and hasn't received or recorded anything.
 spec fn Node.has_only_sent(self, topology: Topology) -> Bool {
   @recorded == 0
+    and @abandoned == 0
     and @pieces.is_empty()
     and (every _, inlet in @inlets { inlet.next == Position {} })
     and every channel: Channel {
@@ -412,12 +467,31 @@ spec fn Node.queued_on(self, channel: Channel) -> [Message] {
 }
 
 // Whether the only packets that have been added are one marker for each outgoing channel.
-internal spec fn Node.has_queued_markers_since(self, before: Node<State, Message>) -> Bool {
+spec fn Node.has_queued_one_marker_each(self, before: Node<State, Message>) -> Bool {
   @packets.size == before.packets.size + @sent.size
     and identical(@packets[..before.packets.size], before.packets)
     and every at, entry in @sent.entry_list() {
       packet = @packets[before.packets.size + at]
-      packet.body is :marker and packet.is_at(@run, entry.key, entry.value, before.recorded)
+      packet.body is :marker and packet.is_at(@run, entry.key, entry.value, before.marked)
+    }
+}
+
+// Whether the only packets that have been added are the markers that each outgoing channel was due,
+// in order.
+internal spec fn Node.has_queued_markers_since(self, before: Node<State, Message>) -> Bool {
+  before.marked <= @marked
+    and before.packets.is_prefix_of(@packets)
+    and (every packet in @packets[before.packets.size..] {
+      packet.body is :marker
+        and packet.run == @run
+        and @sent.get(packet.channel) == packet.position.messages
+        and before.marked <= packet.position.markers < @marked
+    })
+    and every channel, count in @sent {
+      added = @packets[before.packets.size..].filter(packet => packet.channel == channel)
+      added.size == @marked - before.marked and every at, packet in added {
+        packet.body is :marker and packet.is_at(@run, channel, count, before.marked + at)
+      }
     }
 }
 

@@ -349,7 +349,7 @@ spec fn History.explains_receiver(self, node: Node<Counts, Int>) -> Bool {
   inlet = node.inlets.get(@channel) else return not @is_receiver(node.name)
   @is_receiver(node.name)
     and inlet.next.messages == @received.size
-    and inlet.log == @received[@received.size - inlet.log.size..]
+    and inlet.log.items() == @received[@received.size - inlet.log.size..]
     and (@received_at_cut is none) == (node.recorded < @number)
     and if inlet.next.markers < @number <= node.recorded {
       @received_at_cut == inlet.cuts[@number - inlet.next.markers - 1]

@@ -88,6 +88,41 @@ fn long_backlog() {
   check("still waiting", collector.incomplete().size, 0)
 }
 
+// The last node of a pipeline starts snapshots whose markers never come, and gives them up one at a
+// time.
+fn backlog_at_a_node() {
+  channel = Channel { from: "a", to: "b" }
+  var nodes = nodes_of(Topology(["a", "b"], [channel]))
+  for _ in 0..100_000 {
+    nodes["b"].start_snapshot(0)
+    for message in 0..10 { nodes["a"].send(channel, message) }
+    for packet in nodes["a"].take_packets() { _ = nodes["b"].receive(packet, () => 0) }
+  }
+
+  edit b = nodes["b"]
+  check("copies held", b.copies_held(), 1_000_000)
+  for number in 1..=100_000 {
+    b.abandon_through(number)
+    check("copies left", b.copies_held(), 1_000_000 - 10 * number)
+  }
+
+  b.abandon_through(5)
+  check("the next number", b.start_snapshot(0), 100_001)
+  for number in [1_000_000_000, 1 << 56] { b.abandon_through(number) }
+  check("copies at the end", b.copies_held(), 0)
+}
+
+// Only the node that starts the snapshot has given up the ones before it.
+fn many_skipped_numbers() {
+  topology = Topology.mesh(["a", "b"])
+  var nodes = nodes_of(topology)
+  nodes["a"].abandon_through(100_000)
+  nodes["a"].start_snapshot(0)
+  complete = settle(topology, 1, edit nodes)
+  check("complete snapshots", complete.size, 1)
+  check("the number after the skipped ones", complete[0].number, 100_001)
+}
+
 fn many_channels() {
   names = List.filled_by(300, i => "process {i}")
   topology = Topology.mesh(names)
@@ -116,5 +151,7 @@ fn main() {
   timed("1,000,000 messages in flight", many_messages_in_flight)
   timed("100,000 overlapping snapshots", many_overlapping_snapshots)
   timed("a backlog of 100,000 snapshots", long_backlog)
+  timed("100,000 snapshots given up at a node", backlog_at_a_node)
+  timed("100,000 skipped numbers", many_skipped_numbers)
   timed("300 processes with 89,700 channels", many_channels)
 }
