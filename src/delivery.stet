@@ -12,6 +12,7 @@ pub type End = sender | receiver
 pub type Action =
   | send(channel: Channel, message: Int)
   | start
+  | give_up(Size)
   | receive_other(Packet<Int>)
   | take_packets
   | take_pieces
@@ -98,13 +99,12 @@ fn act(edit node: Node<Counts, Int>, action: Action, edit line: Line) {
     }
     :start => {
       node.start_snapshot(state)
-      proof if is_sender { marker_follows_on(line, before, node) }
+      proof if is_sender { markers_follow_on(line, before, node) }
     }
+    :give_up(through) => node.abandon_through(through)
     :receive_other(packet) => if packet.channel != line.channel {
       _ = node.receive(packet, () => state) catch _ { none }
-      proof if is_sender and node.recorded != before.recorded {
-        marker_follows_on(line, before, node)
-      }
+      proof if is_sender and node.marked != before.marked { markers_follow_on(line, before, node) }
     }
     :take_packets => {
       packets = node.take_packets()
@@ -129,8 +129,8 @@ fn deliver_next(edit node: Node<Counts, Int>, edit line: Line) {
     line.received.push(message)
   }
 
-  proof if node.name == line.channel.from and node.recorded != before.recorded {
-    marker_follows_on(was, before, node)
+  proof if node.name == line.channel.from and node.marked != before.marked {
+    markers_follow_on(was, before, node)
   }
 
   line.delivered += 1
@@ -166,7 +166,7 @@ spec fn Line.explains_sender(self, node: Node<Counts, Int>) -> Bool {
   packets = @wire + node.packets_on(@channel)
   node.sent.get(@channel) == @sent.size
     and @explains_packets(packets)
-    and turn_after(packets, packets.size) == (@sent.size, node.recorded)
+    and turn_after(packets, packets.size) == (@sent.size, node.marked)
 }
 
 spec fn Line.explains_receiver(self, node: Node<Counts, Int>) -> Bool {
@@ -189,35 +189,29 @@ spec fn Line.explains_nodes(self, nodes: Map<Text, Node<Counts, Int>>) -> Bool {
     and every name, node in nodes { node.name == name and @explains_node(node) }
 }
 
-// New markers put just one on the watched channel, and it follows on from what was queued.
-proof fn marker_follows_on(line: Line, before: Node<Counts, Int>, node: Node<Counts, Int>) {
+// New markers follow on from what was queued for the watched channel.
+proof fn markers_follow_on(line: Line, before: Node<Counts, Int>, node: Node<Counts, Int>) {
   require line.explains_sender(before) and before.run == line.run and node.run == line.run
   require node.restored_from == line.restored_from
-  require identical(node.sent, before.sent) and node.recorded == before.recorded + 1
-  require node.has_queued_markers_since(before)
+  require identical(node.sent, before.sent) and node.has_queued_markers_since(before)
   claim line.explains_sender(node)
 
-  added = node.packets[before.packets.size..]
-  if node.sent.entry_list().find_where(entry => entry.key == line.channel) is some(at) {
-    only_one_on(line.channel, added, at)
-    one_more(line, line.wire + before.packets_on(line.channel), added[at])
+  added = node.packets[before.packets.size..].filter(packet => packet.channel == line.channel)
+  prove node.packets_on(line.channel) == before.packets_on(line.channel) + added
+  more_markers(line, line.wire + before.packets_on(line.channel), added)
+}
+
+proof fn more_markers(line: Line, packets: [Packet<Int>], markers: [Packet<Int>]) {
+  spec turn = turn_after(packets, packets.size)
+
+  require line.explains_packets(packets)
+  require every at, packet in markers {
+    packet.body is :marker
+      and packet.restored_from == line.restored_from
+      and packet.is_at(line.run, line.channel, turn.0, turn.1 + at)
   }
-}
 
-proof fn only_one_on(channel: Channel, packets: [Packet<Int>], at: Int) {
-  require 0 <= at < packets.size
-  require every i, packet in packets { (packet.channel == channel) == (i == at) }
-  claim packets.filter(packet => packet.channel == channel) == [packets[at]]
-}
-
-proof fn one_more(line: Line, packets: [Packet<Int>], packet: Packet<Int>) {
-  require line.explains_packets(packets) and packet.restored_from == line.restored_from
-  require packet.is_at(
-    line.run,
-    line.channel,
-    turn_after(packets, packets.size).0,
-    turn_after(packets, packets.size).1,
-  )
-  require if packet.body is :message(message) { line.sent.get(packet.position.messages) == message }
-  claim line.explains_packets(packets + [packet])
+  claim line.explains_packets(packets + markers)
+  claim turn_after(packets + markers, packets.size + markers.size)
+    == (turn.0, turn.1 + markers.size)
 }

@@ -15,6 +15,8 @@ test "the theorem's channel carries messages among markers" {
     :deliver_next,
     :act(:receiver, :start),
     :act(:receiver, :send(ba, 99)),
+    :act(:receiver, :give_up(1)),
+    :act(:sender, :give_up(2)),
     :act(:sender, :start),
     :act(:sender, :take_pieces),
     :act(:sender, :send(ab, 30)),
@@ -22,5 +24,5 @@ test "the theorem's channel carries messages among markers" {
 
   expect line.received == [10, 20, 30]
   expect line.wire.map(packet => packet.body)
-    == [:message(10), :marker, :message(20), :marker, :message(30)]
+    == [:message(10), :marker, :message(20), :marker, :marker, :message(30)]
 }

@@ -58,9 +58,22 @@ pub fn Inlet.skip_marker(edit self) {
 pub fn Inlet.keep_newest(edit self, count: Size) {
   claim @cuts.size == min(old @cuts.size, count) and @is_tail_of(old self)
 
-  while @cuts.size > count { @cuts.pop_front() }
+  while @cuts.size > count {
+    invariant min(old @cuts.size, count) <= @cuts.size <= old @cuts.size
+    invariant @cuts.items() == (old @cuts.items())[old @cuts.size - @cuts.size..]
+    decreases @cuts.size
+
+    @cuts.pop_front()
+  }
+
+  prove every i in 0..@cuts.size { @cuts[i] == (old @cuts)[i + old @cuts.size - @cuts.size] }
   unneeded = @log.size - (@next.messages - (@cuts.first() else @next.messages))
-  for _ in 0..unneeded { @log.pop_front() }
+  for dropped in 0..unneeded {
+    // The prover can find this itself, but only by a long search.
+    invariant identical(@log.items(), (old @log.items())[dropped..])
+
+    @log.pop_front()
+  }
 
   // Freeing the room moves what's left, so it's only done if that costs no more than the dropping.
   if unneeded >= @log.size { @log.shrink_to_fit() }

@@ -7,7 +7,12 @@ import ./topology { Channel }
 import ./wire { Packet, Run }
 
 // What either node can do on its own. Any packet at all may arrive from a third.
-pub type Action = send(channel: Channel, message: Int) | start | receive(Packet<Int>) | take_pieces
+pub type Action =
+  | send(channel: Channel, message: Int)
+  | start
+  | give_up(Size)
+  | receive(Packet<Int>)
+  | take_pieces
 
 // The receiver can be given any packet that has been taken from the sender, at any time.
 pub type Step = act(End, Action) | take_packets | deliver(Size)
@@ -29,6 +34,11 @@ pub fn run_pair(
   var receiver = receiver_origin.node(channel.to, run)
   var wire = List<Packet<Int>>(), accepted = List<Packet<Int>>()
   for step in steps {
+    invariant sender.restored_from == sender_origin.snapshot_id()
+    invariant receiver.restored_from == receiver_origin.snapshot_id()
+    invariant every packet in wire { packet.restored_from == sender.restored_from }
+    invariant accepted.is_empty() or sender.restored_from == receiver.restored_from
+
     match step {
       :act(:sender, action) => act(edit sender, action)
       :act(:receiver, action) => act(edit receiver, action)
@@ -55,9 +65,12 @@ spec fn are_alike(one: Origin, other: Origin) -> Bool {
 const state = Counts { sent: 0, received: 0 }
 
 fn act(edit node: Node<Counts, Int>, action: Action) {
+  claim node.restored_from == old node.restored_from
+
   match action {
     :send(channel, message) => node.send(channel, message) catch _ {}
     :start => node.start_snapshot(state)
+    :give_up(through) => node.abandon_through(through)
     :receive(packet) => _ = node.receive(packet, () => state) catch _ { none }
     :take_pieces => _ = node.take_pieces()
   }

@@ -286,6 +286,7 @@ pub fn Node.receive<State: Owned, Message: Owned + Copy, E>(
     :marker if position.markers < @abandoned => {
       if position.markers == @marked { @skip_snapshot() }
       @inlets[channel].skip_marker()
+      proof if is_first { one_more_round(before, before, self) }
       none
     }
     :marker => {
@@ -319,7 +320,18 @@ pub fn Node.start_snapshot(edit self, take state: State) -> ignorable SnapshotNu
   claim @pieces[old @pieces.size].is_state(@run, result, @name, old state)
   claim @is_reported_by(@pieces[old @pieces.size])
 
-  while @marked < @abandoned { @skip_snapshot() }
+  while @marked < @abandoned {
+    invariant identical(self, Node { ..old self, marked: @marked, packets: @packets })
+    invariant @has_queued_markers_since(old self)
+    invariant @marked > old @marked or identical(@packets, old @packets)
+    decreases @abandoned - @marked
+
+    spec before = self
+    @skip_snapshot()
+    proof one_more_round(old self, before, self)
+  }
+
+  spec skipped = self
   @packets.append(@next_markers())
   @marked += 1
 
@@ -337,6 +349,7 @@ pub fn Node.start_snapshot(edit self, take state: State) -> ignorable SnapshotNu
   @recorded = @marked
   report = ProcessReport { name: @name, state, sent: @sent, received }
   @pieces.push(Piece { run: @run, number: @recorded, report: :process(report) })
+  proof one_more_round(old self, skipped, self)
   @recorded
 }
 
@@ -345,6 +358,9 @@ pub fn Node.start_snapshot(edit self, take state: State) -> ignorable SnapshotNu
 pub fn Node.abandon_through(edit self, number: Size) {
   claim @abandoned == max(old @abandoned, number)
   claim if number <= old @abandoned { identical(self, old self) }
+  claim if number >= @recorded {
+    every _, inlet in @inlets { inlet.log.is_empty() }
+  }
 
   // It queues nothing, and each channel keeps its place and its later recordings.
   claim identical(self, Node { ..old self, abandoned: @abandoned, inlets: @inlets })
@@ -521,4 +537,35 @@ spec fn Node.has_moved_past(self, packet: Packet<Message>) -> Bool {
   markers = if packet.body is :marker { 1 } else { 0 }
   inlet.next.markers == packet.position.markers + markers
     and inlet.next.messages == packet.position.messages + 1 - markers
+}
+
+// One more marker for each outgoing channel follows on from those that were queued already.
+proof fn one_more_round<State: Owned, Message: Owned + Copy>(
+  first: Node<State, Message>,
+  before: Node<State, Message>,
+  node: Node<State, Message>,
+) {
+  require before.has_queued_markers_since(first) and node.has_queued_one_marker_each(before)
+  require node.run == before.run and identical(node.sent, before.sent)
+  require node.marked == before.marked + 1
+  claim node.has_queued_markers_since(first)
+
+  round = node.packets[before.packets.size..]
+  prove identical(node.packets[first.packets.size..], before.packets[first.packets.size..] + round)
+  prove every channel, count in node.sent {
+    on_channel = round.filter(packet => packet.channel == channel)
+    on_channel.size == 1
+      and on_channel[0].body is :marker
+      and on_channel[0].is_at(node.run, channel, count, before.marked)
+  } by {
+    if node.sent.entry_list().find_where(entry => entry.key == channel) is some(at) {
+      only_one_on(channel, round, at)
+    }
+  }
+}
+
+proof fn only_one_on<Message>(channel: Channel, packets: [Packet<Message>], at: Int) {
+  require 0 <= at < packets.size
+  require every i, packet in packets { (packet.channel == channel) == (i == at) }
+  claim identical(packets.filter(packet => packet.channel == channel), [packets[at]])
 }

@@ -21,6 +21,7 @@ pub type Origin = fresh(Topology) | restored(Snapshot<Counts, Int>)
 pub type Step =
   | send(name: Text, channel: Channel, message: Int)
   | start(name: Text)
+  | give_up(name: Text, through: Size)
   | deliver(name: Text, packet: Size)
   | deliver_while_busy(name: Text, packet: Size)  // The process can't supply its state just now.
   | carry(name: Text)
@@ -29,7 +30,8 @@ pub type Step =
   | stray_packet(Packet<Int>)
   | stray_piece(Piece<Counts, Int>)
 
-// What the processes at the two ends of the watched channel saw.
+// What the processes at the two ends of the watched channel saw. An end's cut is where it sent the
+// watched snapshot's markers, even if it had given that up.
 pub data History {
   run: Run,
   channel: Channel,
@@ -93,6 +95,9 @@ pub fn run_system(
         send(edit node, on, message, edit history)
       }
       :start(name) => if edit nodes.get(name) is some(node) { start(edit node, edit history) }
+      :give_up(name, through) => if edit nodes.get(name) is some(node) {
+        give_up(edit node, through, history)
+      }
       :deliver(name, at) => if edit nodes.get(name) is some(node) and at < packets.size {
         deliver(edit node, packets[at], edit history, is_busy: false)
       }
@@ -175,8 +180,16 @@ fn start(edit node: Node<Counts, Int>, edit history: History) {
   claim history.is_sound() and history.explains_node(node) and node.name == old node.name
   claim history.follows(old history, node.name)
 
-  number = node.start_snapshot(history.state_of(node.name))
-  if number == history.number { history.note_cut(node.name) }
+  was_before_cut = node.marked < history.number
+  node.start_snapshot(history.state_of(node.name))
+  if was_before_cut and node.marked >= history.number { history.note_cut(node.name) }
+}
+
+fn give_up(edit node: Node<Counts, Int>, through: Size, history: History) {
+  proved require history.explains_node(node)
+  claim history.explains_node(node) and node.name == old node.name
+
+  node.abandon_through(through)
 }
 
 data Busy {}
@@ -194,12 +207,12 @@ fn deliver(
   claim history.follows(old history, node.name)
 
   state = history.state_of(node.name)
-  was_before_cut = node.recorded < history.number
+  was_before_cut = node.marked < history.number
   delivered = node.receive(packet, () => if is_busy { fail Busy {} } else { state }) catch _ {
     return
   }
 
-  if was_before_cut and node.recorded == history.number { history.note_cut(node.name) }
+  if was_before_cut and node.marked == history.number { history.note_cut(node.name) }
   if delivered is some(message) and packet.channel == history.channel {
     history.received.push(message)
   }
@@ -342,7 +355,7 @@ spec fn History.explains_sender(self, node: Node<Counts, Int>) -> Bool {
   count = node.sent.get(@channel) else return not @is_sender(node.name)
   @is_sender(node.name)
     and count == @sent.size
-    and (@sent_at_cut is none) == (node.recorded < @number)
+    and (@sent_at_cut is none) == (node.marked < @number)
 }
 
 spec fn History.explains_receiver(self, node: Node<Counts, Int>) -> Bool {
@@ -350,8 +363,8 @@ spec fn History.explains_receiver(self, node: Node<Counts, Int>) -> Bool {
   @is_receiver(node.name)
     and inlet.next.messages == @received.size
     and inlet.log.items() == @received[@received.size - inlet.log.size..]
-    and (@received_at_cut is none) == (node.recorded < @number)
-    and if inlet.next.markers < @number <= node.recorded {
-      @received_at_cut == inlet.cuts[@number - inlet.next.markers - 1]
+    and (@received_at_cut is none) == (node.marked < @number)
+    and if max(inlet.next.markers, node.abandoned) < @number <= node.recorded {
+      @received_at_cut == inlet.cuts[@number - max(inlet.next.markers, node.abandoned) - 1]
     }
 }

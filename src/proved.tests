@@ -65,3 +65,27 @@ test "the theorem's system can finish a snapshot after a restore, among leftover
   :complete(snapshot) = second.verdict else panic("incomplete")
   expect snapshot.channels[channel] == Traffic { sent: 3, received: 1, in_flight: [20, 30] }
 }
+
+test "the theorem's system can finish a snapshot after an older one is given up" {
+  channel = Channel { from: "a", to: "b" }
+  outcome = run_system(:fresh(Topology(["a", "b"], [channel])), 1, channel, 2, [
+    :send("a", channel, 10),
+    :send("a", channel, 20),
+    :give_up("a", 1),
+    :start("a"),
+    :carry("a"),
+    :start("b"),
+    :deliver("b", 0),
+    :start("b"),
+    :deliver("b", 1),
+    :give_up("b", 1),
+    :deliver("b", 2),
+    :deliver("b", 3),
+    :carry("b"),
+    :collect(0),
+    :collect(2),
+    :collect(3),
+  ])
+
+  expect outcome.verdict is :complete(snapshot) and snapshot.channels[channel].in_flight == [20]
+}
