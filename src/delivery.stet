@@ -104,7 +104,6 @@ fn act(edit node: Node<Counts, Int>, action: Action, edit line: Line) {
     :give_up(through) => node.abandon_through(through)
     :receive_other(packet) => if packet.channel != line.channel {
       _ = node.receive(packet, () => state) catch _ { none }
-      proof if is_sender and node.marked != before.marked { markers_follow_on(line, before, node) }
     }
     :take_packets => {
       packets = node.take_packets()
@@ -197,7 +196,6 @@ proof fn markers_follow_on(line: Line, before: Node<Counts, Int>, node: Node<Cou
   claim line.explains_sender(node)
 
   added = node.packets[before.packets.size..].filter(packet => packet.channel == line.channel)
-  prove node.packets_on(line.channel) == before.packets_on(line.channel) + added
   more_markers(line, line.wire + before.packets_on(line.channel), added)
 }
 

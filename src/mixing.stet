@@ -34,6 +34,7 @@ pub fn run_pair(
   var receiver = receiver_origin.node(channel.to, run)
   var wire = List<Packet<Int>>(), accepted = List<Packet<Int>>()
   for step in steps {
+    // The prover can find most of these itself, but together they're the whole argument.
     invariant sender.restored_from == sender_origin.snapshot_id()
     invariant receiver.restored_from == receiver_origin.snapshot_id()
     invariant every packet in wire { packet.restored_from == sender.restored_from }

@@ -551,7 +551,6 @@ proof fn one_more_round<State: Owned, Message: Owned + Copy>(
   claim node.has_queued_markers_since(first)
 
   round = node.packets[before.packets.size..]
-  prove identical(node.packets[first.packets.size..], before.packets[first.packets.size..] + round)
   prove every channel, count in node.sent {
     on_channel = round.filter(packet => packet.channel == channel)
     on_channel.size == 1
