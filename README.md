@@ -80,34 +80,39 @@ The node lets go of the copies that only those snapshots needed, and makes no mo
 The call is quick however large the number, but **the next `start_snapshot` may cost as much as starting every number that it skips.** It sends each one's markers, and nodes that weren't told record each one. So give up through a number that has been used, and not through a billion to mean "all".
 
 ## What's proved
-**Of a whole system of real nodes and a collector** (src/proved.stet). These hold for any topology, run and overlap of snapshots, whether the nodes are all new or all restored from one snapshot. The network may lose, repeat or reorder packets and pieces, and mix in any from runs with other numbers.
+**Of a whole system of real nodes and a collector** (src/proved.stet). These hold for any topology, run and overlap of snapshots, whether the nodes are all new or all restored from one snapshot, and whatever any node or the collector gives up, at any time. The network may lose, repeat or reorder packets and pieces, and mix in any from runs with other numbers.
 - No snapshot shows a message received without showing it sent.
 - Every message that was sent but not yet received at the cut appears exactly once, in channel order.
 - A snapshot's `sent` and `received` counts are those that the channel's two ends had at the cut.
 - The nodes' pieces are never a `Mismatch`.
 - A channel's messages are delivered in the order that they were sent, with none skipped or repeated. After a restore, those that were in flight come first.
 
-**Of a channel whose transport keeps order and loses nothing** (src/delivery.stet). No send or packet is refused, and every message arrives, including those that a restore put back. That holds whatever snapshots are under way, and however late the nodes are emptied.
+**Of a channel whose transport keeps order and loses nothing** (src/delivery.stet). No send or packet is refused, and every message arrives, including those that a restore put back. That holds for two ends that are both new or both restored from one snapshot, whatever snapshots are under way or given up, and however late the nodes are emptied.
+
+**Of two nodes that didn't begin alike** (src/mixing.stet). Neither accepts any message or marker of the other's, whatever else they do.
 
 **Of each call:**
-- No snapshot holds up a message. A send on the node's own channel always succeeds, and a message whose turn it is comes straight out of `receive`.
+- No snapshot holds up a message. A send on the node's own channel always succeeds, and a message whose turn it is, from a node that began alike, comes straight out of `receive`.
 - A packet or a piece that's queued stays queued, in its place, until you take it.
-- A snapshot's first marker, or starting one, queues a marker on each outgoing channel and the process's piece. Every marker that arrives queues its channel's piece.
+- A snapshot's first marker, or starting one, queues a marker on each outgoing channel and the process's piece. Every marker that arrives queues its channel's piece. If the node has given the snapshot up, its first marker is still passed on, but no piece is queued, and a marker in its turn is accepted even if `local_state` would fail.
+- `start_snapshot` takes the number after the last that the node has recorded or given up. It first queues any markers of the skipped numbers that haven't gone out, in order.
+- A node's `abandon_through` queues nothing, and changes nothing if the number is 0 or already given up.
+- On each channel, a node keeps just the messages since the oldest cut of a snapshot that it hasn't given up and whose marker hasn't arrived. `copies_held` counts those.
 - A packet or a piece from another run is refused. Nothing changes when one is refused, or when `local_state` fails.
 - The collector gives out a snapshot only when every process and channel has reported for it, and it holds just the states, counts and messages that they reported. Until then, `progress` lists exactly those that haven't, and `incomplete` lists the snapshot once it has a piece.
 - The last piece gives out the snapshot unless the pieces disagree about a channel, and then `add` fails with a `Mismatch` that names one. They disagree if a process reports a channel that the collector's topology lacks, if one of a channel's ends doesn't report it, or if its counts don't add up.
-- `abandon_through` closes just that snapshot and the older ones, which are then never given out.
+- A collector's `abandon_through` closes just that snapshot and the older ones, which are then never given out. `progress(0)` is closed.
 - `to_reinject` lists exactly each channel's messages in flight, in order. A restored node has exactly those of its outgoing channels queued, and later sends go behind them.
 - `Topology.new` accepts every valid topology, which then has just the processes and channels that it was given. `Topology.mesh` accepts any one or more distinct names, and makes a channel from each to every other.
 
 **Where the proofs stop:**
-- The two theorems take it that you do [your part](#your-part), that the nodes and the collector have one topology, and that nothing alters or forges a packet or a piece of the current run.
+- The first two theorems take it that you do [your part](#your-part), that the nodes and the collector have one topology, and that nothing alters or forges a packet or a piece of the current run. The third is about packets as their sender made them.
 - The package is generic, and the proofs are checked for Int messages, with states that are an Int or a pair of counts.
 - The claims are about calls that return, so they don't rule out a panic, as when memory runs out or a count passes 2^56.
 
 ## What's only tested, or checked as it runs
-- Tested on random systems of one to seven processes, against each process's full history, with nodes that are emptied at once or late: that markers spread until a snapshot completes, that it lists things in the topology's order, and `unreached_from`.
+- Tested on random systems of one to seven processes, against each process's full history, with nodes that are emptied at once or late: that markers spread until a snapshot completes, that it does so unless a node gave it up before making its pieces, that it has the states that were supplied for it, that it lists things in the topology's order, and `unreached_from`.
 - Tested on random values: that JSON and bytes read back as they were written, or upgraded if a type has a new version.
-- Tested by examples: which reason a refusal gives, and that `local_state` is only called when a snapshot needs it.
+- Tested by examples: which reason a refusal gives, that `local_state` is only called when a snapshot needs it, and that packets, pieces and snapshots from before packets said how their sender began still read.
 - Checked whenever a snapshot is read from JSON or bytes: it has every process and channel of its topology, and each channel's counts add up.
-- test/large.stet runs a million messages in flight, 100,000 overlapping snapshots, a backlog of 100,000 that are closed one at a time, and 300 fully connected processes. Each takes about half a second or less.
+- test/large.stet runs a million messages in flight, 100,000 overlapping snapshots, a backlog of 100,000 that are closed one at a time, a node that gives up 100,000 snapshots and a million copies one snapshot at a time, a start that skips 100,000 numbers, and 300 fully connected processes. Each takes about a second or less.
