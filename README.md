@@ -70,7 +70,7 @@ The package can't tell if you repeat an earlier run's number. Messages can then 
 
 Packets, pieces and snapshots can be written as JSON or bytes if your state and message types can. They carry those types' versions, so a later build upgrades what an earlier one wrote (`stet doc HOW.migrate`). If you save one inside a type of your own, that type needs `is_saved = true`.
 
-A packet that was written before packets said how their sender began counts as a new node's, so a restored node refuses it.
+A packet that was written before packets said how their sender began counts as a new node's, so a restored node refuses it. A build from before then can't read today's packets as bytes, and doesn't check them as JSON, so upgrade all of a system's processes together.
 
 ## Giving snapshots up
 A node keeps a copy of each message from a snapshot's cut until that channel's marker arrives. If it never does, `node.copies_held()` keeps growing. Call `abandon_through` on the collector and on whichever nodes you can reach, at any time. Each acts only for itself, and later snapshots complete whether or not the others were told.
