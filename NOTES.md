@@ -11,10 +11,12 @@ None.
 5. Restoring delivers each message that was in flight exactly once, ahead of anything new on its channel.
 6. Nothing from another snapshot, or from before a restore, gets into my snapshot.
 7. If my nodes and collector share a topology and a run, their pieces are never a `Mismatch`.
-8. A snapshot's `sent` and `received` counts are those of the channel's two ends at the cut, in every run.
-9. No message or marker passes between two nodes that didn't begin alike: both new, or both restored from snapshots of the same run and number.
+8. A collected snapshot's `sent` and `received` counts are those of the channel's two ends at the cut, in every run. A reshaped one counts 0 received, and as many sent as are in flight.
+9. No message or marker passes between two nodes that didn't begin alike: both new, or both restored from snapshots of the same run, number and revision. So none passes between different revisions, or between a revision and its original.
 10. A node keeps no copy of a message that only given-up snapshots need.
 11. Giving snapshots up never holds up, drops or reorders a message, and never changes what a snapshot that completes shows.
+12. Reshaping loses and doubles nothing. Each old state goes to exactly one heir, and each message in flight is on exactly one new channel or handed to exactly one process.
+13. Messages from one old channel that a reshaping sends to the same place keep their order.
 
 ## Other rules that a user would notice
 - Snapshots are numbered 1, 2, 3 across the whole system. So the one that `start_snapshot` names may have begun elsewhere before the call, and another node or the collector may have given it up.
@@ -27,6 +29,11 @@ None.
 - A repeated packet or piece is refused and not ignored, since it may be from a process that restarted without a new run. A transport that repeats them can catch `:repeated` and `:closed`.
 - A snapshot whose pieces are a `Mismatch` is dropped, and can't be completed later.
 - A node keeps a copy of each message on a channel from its cut until that channel's marker arrives, or it gives that snapshot up.
-- A process may have a channel to itself, or no channels. The topology is fixed for a run, and a restore keeps it.
+- A process may have a channel to itself, or no channels. The topology is fixed for a run, and a restore uses its snapshot's. To change it, reshape the snapshot.
 - `progress` and `abandon_through` take a `Size`, so a number below 0 or above 2^56 panics.
 - An assembled snapshot lists its processes and channels in the topology's order.
+- A revision is any Int, including 0 and those below it. Only the snapshot's own is refused, so revision 7 can be reshaped as 8, and that as 7 again.
+- Reshaping goes by the old topology's order, even if a snapshot that was read lists its states or channels in another.
+- If heirs are given for several processes that the snapshot lacks, the refusal names the first that was given.
+- Reshaping stops at the router's first failure, or its first answer that the new topology lacks, whichever comes first. The router isn't asked about later messages.
+- A router may name any channel or process of the new topology, whoever the heirs of the message's sender and receiver are.
