@@ -18,6 +18,7 @@ pub type Position = wire.Position
 pub type Body<Message> = wire.Body<Message>
 pub type Packet<Message> = wire.Packet<Message>
 pub type SnapshotNumber = wire.SnapshotNumber
+pub type Revision = wire.Revision
 pub type SnapshotId = wire.SnapshotId
 pub type ProcessReport<State> = wire.ProcessReport<State>
 pub type ChannelReport<Message> = wire.ChannelReport<Message>

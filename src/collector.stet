@@ -78,6 +78,7 @@ pub fn Collector.add(edit self, take piece: Piece<State, Message>) -> Snapshot<S
   claim if succeeds and result is some(snapshot) {
     snapshot.run == @run
       and snapshot.number == added.number
+      and snapshot.revision is none
       and identical(snapshot.topology, @topology)
       and (every name, state in snapshot.states {
         identical(some(state), before.process_with(added, added.number, name)?.state)

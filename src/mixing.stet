@@ -54,12 +54,14 @@ pub fn run_pair(
   accepted
 }
 
-// Both are new, or both are restored from snapshots of the same run and number.
+// Both are new, or both are restored from snapshots of the same run, number and revision.
 spec fn are_alike(one: Origin, other: Origin) -> Bool {
   match one {
     :fresh(_) => other is :fresh(_)
-    :restored(first) =>
-      other is :restored(second) and first.run == second.run and first.number == second.number
+    :restored(first) => other is :restored(second)
+      and first.run == second.run
+      and first.number == second.number
+      and first.revision == second.revision
   }
 }
 

@@ -118,7 +118,12 @@ pub fn Node.restore(snapshot: Snapshot<State, Message>, name: Str, run: Run) -> 
   if run == snapshot.run { fail RunReused { run } }
 
   var node = Node<State, Message>.new(snapshot.topology, name, run)
-  node.restored_from = SnapshotId { run: snapshot.run, number: snapshot.number }
+  node.restored_from = SnapshotId {
+    run: snapshot.run,
+    number: snapshot.number,
+    revision: snapshot.revision,
+  }
+
   for channel, traffic in snapshot.channels {
     invariant node.name == name and node.run == run and node.has_only_reinjected(snapshot)
     invariant node.has_queued_from_zero()
@@ -435,7 +440,10 @@ internal spec fn Node.is_new(self, topology: Topology, name: Str, run: Run) -> B
 }
 
 spec fn Node.is_restored_from(self, snapshot: Snapshot<State, Message>) -> Bool {
-  @restored_from is some(id) and id.run == snapshot.run and id.number == snapshot.number
+  @restored_from is some(id)
+    and id.run == snapshot.run
+    and id.number == snapshot.number
+    and id.revision == snapshot.revision
 }
 
 // Whether it has its own channels of the topology, and hasn't received or recorded anything.

@@ -146,7 +146,7 @@ pub fn Origin.topology(self) -> Topology {
 
 pub fn Origin.snapshot_id(self) -> SnapshotId? {
   :restored(snapshot) = self else return none
-  SnapshotId { run: snapshot.run, number: snapshot.number }
+  SnapshotId { run: snapshot.run, number: snapshot.number, revision: snapshot.revision }
 }
 
 pub fn Origin.in_flight(self, channel: Channel) -> List<Int> {

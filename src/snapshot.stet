@@ -2,7 +2,7 @@
 import bytes { Bytes }
 import json { Json }
 import ./topology { Channel, Topology }
-import ./wire { ProcessReport, Run, SnapshotNumber }
+import ./wire { ProcessReport, Revision, Run, SnapshotNumber }
 
 // A channel at the cut. The counts are of messages since the run began.
 pub data Traffic<Message> { sent: Size, received: Size, in_flight: List<Message> }
@@ -10,6 +10,8 @@ pub data Traffic<Message> { sent: Size, received: Size, in_flight: List<Message>
 pub type Snapshot<State: Owned, Message: Owned> {
   pub readonly run: Run,
   pub readonly number: SnapshotNumber,
+  // A snapshot has a revision only if it was made by reshaping another.
+  pub readonly revision: Revision? = none,
   pub readonly topology: Topology,
   pub readonly states: Map<Text, State>,
   pub readonly channels: Map<Channel, Traffic<Message>>,
@@ -118,6 +120,7 @@ internal fn assemble<State: Owned, Message: Owned>(
 ) -> Snapshot<State, Message> fails Mismatch {
   proved require reports.cover(topology)
   claim never panics
+  claim if succeeds { result.revision is none }
   claim if succeeds {
     result.run == run and result.number == number and identical(result.topology, topology)
   }

@@ -30,8 +30,12 @@ Packet<Message: Bytes<For>> is Bytes { is_saved = true }
 // The snapshots of a run are numbered from 1. Each channel carries their markers in that order.
 pub type SnapshotNumber = Size where it >= 1
 
-// Tells a snapshot from every other, including those of other runs.
-pub data SnapshotId { run: Run, number: SnapshotNumber }
+// Names one reshaping of a snapshot. Any number will do, as long as no other reshaping of it had
+// it.
+pub type Revision = Int
+
+// Tells a snapshot from every other, including those of other runs and its own reshapings.
+pub data SnapshotId { run: Run, number: SnapshotNumber, revision: Revision? = none }
 
 // A process at the cut, with the number of messages that had passed each of its channels' ends.
 pub data ProcessReport<State> {

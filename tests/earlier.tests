@@ -1,5 +1,5 @@
-// Reads what the package wrote before packets said how their sender began. In run 2, a new node
-// whose state was 70 sent itself 30, and took a snapshot.
+// Reads what the package wrote before packets said how their sender began, and before snapshots had
+// revisions. In run 2, a new node whose state was 70 sent itself 30, and took a snapshot.
 import bytes { Bytes }
 import codec
 import json { Json }
@@ -55,6 +55,24 @@ fn old_snapshot() -> Snapshot<Int, Int> {
   )
 }
 
+// Before there were revisions, a node was restored from that snapshot under run 3, and started
+// another.
+fn old_restored_packets() -> List<Packet<Int>> {
+  message = read_either<Packet<Int>>(
+    `{"run":3,"channel":{"from":"a","to":"a","label":""},"position":{"messages":0,`
+      + `"markers":0},"body":{"message":30},"restored_from":{"run":2,"number":1}}`,
+    "85970a07646673dfa245dd820764766b02010383610ab8156ae14161416140c1162c181e82b6455af60000",
+  )
+
+  marker = read_either<Packet<Int>>(
+    `{"run":3,"channel":{"from":"a","to":"a","label":""},"position":{"messages":1,`
+      + `"markers":0},"body":"marker","restored_from":{"run":2,"number":1}}`,
+    "85970a07646673dfa245dd820764766b02010383610ab8156ae14161416140c06f8682b6455af60100",
+  )
+
+  [message, marker]
+}
+
 test "an old packet is delivered by a new node of its run" {
   var node = Node<Int, Int>.new(Topology(["a"], [own]), "a", 2)
   expect node.receive(old_message(), () => 0) == 30
@@ -80,4 +98,13 @@ test "old pieces make the old snapshot, which can be restored" {
 
   var node = Node.restore(snapshot, "a", run: 3)
   expect node.take_packets().filter_map(packet => node.receive(packet, () => 0)) == [30]
+}
+
+test "an old snapshot has no revision, and nor do the old packets of a node restored from it" {
+  snapshot = old_snapshot()
+  expect snapshot.revision is none
+
+  var node = Node.restore(snapshot, "a", run: 3)
+  expect old_restored_packets().filter_map(packet => node.receive(packet, () => 0)) == [30]
+  expect node.recorded == 1
 }

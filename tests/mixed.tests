@@ -98,5 +98,15 @@ test "a copy of a snapshot is the same snapshot" {
   expect next.states.values() == [130, 70] and next.to_reinject().is_empty()
 }
 
+test "a snapshot that differs only in its revision is another snapshot" {
+  (first, _) = two_snapshots()
+  saved = json.encode(first).replace(`"number":1`, `"number":1,"revision":0`)
+  revised = json.decode<Snapshot<Int, Int>>(saved)
+  expect first.revision is none and revised.revision == 0
+
+  var ann = Account.restore(first, "ann", run: 2), bob = Account.restore(revised, "bob", run: 2)
+  expect ann.hear_from(edit bob) fails :mixed_restore(to_ann)
+}
+
 expect "{ChannelError.mixed_restore(to_ann)}"
   == "the two ends of bob -> ann didn't resume from the same snapshot"
