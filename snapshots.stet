@@ -37,3 +37,6 @@ pub type PieceError = collector.PieceError
 pub type Snapshot<State: Owned, Message: Owned> = snapshot.Snapshot<State, Message>
 pub type Traffic<Message> = snapshot.Traffic<Message>
 pub type Mismatch = snapshot.Mismatch
+
+pub type ReshapeError = snapshot.ReshapeError
+pub type Stranded = snapshot.Stranded

@@ -4,6 +4,8 @@ import json { Json }
 import ./topology { Channel, Topology }
 import ./wire { ProcessReport, Revision, Run, SnapshotNumber }
 
+part reshape
+
 // A channel at the cut. The counts are of messages since the run began.
 pub data Traffic<Message> { sent: Size, received: Size, in_flight: List<Message> }
 

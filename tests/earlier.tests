@@ -108,3 +108,13 @@ test "an old snapshot has no revision, and nor do the old packets of a node rest
   expect old_restored_packets().filter_map(packet => node.receive(packet, () => 0)) == [30]
   expect node.recorded == 1
 }
+
+test "an old snapshot can be reshaped, and a node restored from that refuses those packets" {
+  reshaped = old_snapshot().reshape(Topology(["a"], [own]), 0, (_, inherited) => inherited[0].1)
+  expect reshaped.states["a"] == 70 and reshaped.to_reinject() == [(own, 30)]
+
+  var node = Node.restore(reshaped, "a", run: 3)
+  for packet in old_restored_packets() {
+    expect node.receive(packet, () => 0) fails :mixed_restore(own)
+  }
+}

@@ -1,0 +1,193 @@
+// A bank has $3,000 in Oslo, Lima and Pune. A state is a balance, and a message is an amount.
+import bytes
+import json
+import snapshots {
+  Channel, Collector, Node, ReshapeError, RunReused, Snapshot, Stranded, Topology, Traffic,
+}
+
+type Picture = Snapshot<Int, Int>
+
+fn link(from: Str, to: Str) -> Channel { Channel { from, to } }
+
+fn not_asked() -> Int { panic("a state was asked for when none was needed") }
+
+// Each node starts a snapshot before any more is delivered, so all that's queued is in flight.
+fn audit(topology: Topology, edit nodes: Map<Text, Node<Int, Int>>, balances: [Int]) -> Picture {
+  names = nodes.keys()
+  for at, name in names { nodes[name].start_snapshot(balances[at]) }
+  for name in names {
+    for packet in nodes[name].take_packets() {
+      _ = nodes[packet.channel.to].receive(packet, not_asked)
+    }
+  }
+
+  var collector = Collector<Int, Int>.new(topology, nodes[names[0]].run)
+  names.flat_map(name => nodes[name].take_pieces()).filter_map(piece => collector.add(piece))[0]
+}
+
+fn new_nodes(topology: Topology) -> Map<Text, Node<Int, Int>> {
+  Map.of(topology.processes.keys(), name => (copy name, Node<Int, Int>.new(topology, name, 1)))
+}
+
+fn bank() -> Picture {
+  topology = Topology.mesh(["Oslo", "Lima", "Pune"])
+  var nodes = new_nodes(topology)
+  _ = audit(topology, edit nodes, [1060, 990, 950])
+  for (from, to, amount) in [
+    ("Oslo", "Lima", 10),
+    ("Oslo", "Lima", 20),
+    ("Oslo", "Pune", 30),
+    ("Lima", "Pune", 40),
+    ("Lima", "Pune", 50),
+    ("Pune", "Oslo", 60),
+    ("Pune", "Lima", 70),
+  ] {
+    nodes[from].send(link(from, to), amount)
+  }
+
+  audit(topology, edit nodes, [1000, 900, 820])
+}
+
+fn with_kyiv() -> Topology { Topology.mesh(["Oslo", "Lima", "Pune", "Kyiv"]) }
+
+fn without_pune() -> Topology { Topology.mesh(["Oslo", "Lima"]) }
+
+fn one_heir(name: Str, heir: Str) -> Map<Text, Text> { Map.of_pairs([(copy name, copy heir)]) }
+
+fn add_up(_name: Str, inherited: [(Text, Int)]) -> Int { inherited.sum(((_, balance)) => balance) }
+
+fn no_state(_name: Str, _inherited: [(Text, Int)]) -> Int { not_asked() }
+
+fn through_bytes(snapshot: Picture) -> Picture {
+  bytes.try_decode<Picture>(bytes.encode(snapshot)) else panic("unreadable")
+}
+
+test "a branch opens" {
+  reshaped = bank().reshape(with_kyiv(), 7, (name, inherited) => {
+    expect inherited.is_empty() == (name == "Kyiv")
+    add_up(name, inherited)
+  })
+
+  opened = each(reshaped, through_bytes(reshaped), json.decode<Picture>(json.encode(reshaped)))
+  expect opened.run == 1 and opened.number == 2 and opened.revision == 7
+  expect opened.topology == with_kyiv() and opened.states.values() == [1000, 900, 820, 0]
+  expect opened.channels.size == 12 and opened.to_reinject() == bank().to_reinject()
+  expect Node.restore(opened, "Oslo", run: 1) fails RunReused { run: 1 }
+}
+
+test "a reshaped system resumes, and its next snapshot has no revision" {
+  opened = bank().reshape(with_kyiv(), 7, add_up)
+  var nodes = Map.of(opened.states.keys(), name => (copy name, Node.restore(opened, name, run: 2)))
+  var balances = copy opened.states, oslo_to_lima = List<Int>()
+  nodes["Oslo"].send(link("Oslo", "Lima"), 5)
+  balances["Oslo"] -= 5
+  for name in opened.topology.processes {
+    for packet in nodes[name].take_packets() {
+      amount = nodes[packet.channel.to].receive(packet, not_asked) else panic("it's a marker")
+      balances[packet.channel.to] += amount
+      if packet.channel == link("Oslo", "Lima") { oslo_to_lima.push(amount) }
+    }
+  }
+
+  expect oslo_to_lima == [10, 20, 5]
+  next = audit(with_kyiv(), edit nodes, balances.values())
+  expect next.run == 2 and next.number == 1 and next.revision is none
+  expect next.states.values() == [1055, 1005, 940, 0] and next.to_reinject().is_empty()
+}
+
+test "a branch can't close while some of its messages have nowhere to go" {
+  expect bank().reshape(without_pune(), 7, one_heir("Pune", "Oslo"), no_state) fails :stranded([
+    Stranded { channel: link("Oslo", "Pune"), messages: 1 },
+    Stranded { channel: link("Pune", "Oslo"), messages: 1 },
+  ])
+}
+
+test "messages between a branch and its heir go on the heir's channel to itself" {
+  own = link("Oslo", "Oslo")
+  topology = Topology(["Oslo", "Lima"], without_pune().channels.keys() + [own])
+  closed = bank().reshape(topology, 7, one_heir("Pune", "Oslo"), add_up)
+  expect closed.channels[own].in_flight == [30, 60] and closed.states.values() == [1820, 900]
+}
+
+test "two names swap" {
+  heirs = Map.of_pairs<Text, Text>([("Oslo", "Lima"), ("Lima", "Oslo")])
+  swapped = bank().reshape(bank().topology, 7, heirs, add_up)
+  expect swapped.states.values() == [900, 1000, 820]
+  expect swapped.to_reinject() == [
+    (link("Oslo", "Pune"), 40),
+    (link("Oslo", "Pune"), 50),
+    (link("Lima", "Oslo"), 10),
+    (link("Lima", "Oslo"), 20),
+    (link("Lima", "Pune"), 30),
+    (link("Pune", "Oslo"), 70),
+    (link("Pune", "Lima"), 60),
+  ]
+}
+
+test "each old process needs an heir, and only they can have one" {
+  expect bank().reshape(without_pune(), 7, no_state) fails :missing_heir("Pune")
+  expect bank().reshape(without_pune(), 7, one_heir("Pune", "Rome"), no_state) fails :missing_heir(
+    "Pune"
+  )
+  expect bank()
+    .reshape(without_pune(), 7, one_heir("Rome", "Oslo"), no_state) fails :unknown_old_process(
+      "Rome"
+    )
+}
+
+test "a reshaped snapshot can be reshaped again, as another revision" {
+  opened = bank().reshape(with_kyiv(), 7, add_up)
+  expect opened.reshape(with_kyiv(), 7, no_state) fails :same_revision(7)
+  expect opened.reshape(without_pune(), 7, one_heir("Rome", "Oslo"), no_state) fails :same_revision(
+    7
+  )
+
+  again = opened.reshape(with_kyiv(), 8, add_up)
+  expect again.run == 1 and again.number == 2 and again.revision == 8
+}
+
+data NoLedger { name: Text }
+
+test "a state maker's failure is passed on, and the snapshot is left as it was" {
+  snapshot = bank()
+  expect snapshot.reshape(with_kyiv(), 7, (name, _) => {
+    if name == "Lima" { fail NoLedger { name } }
+    0
+  }) fails NoLedger { name: "Lima" }
+
+  expect snapshot == bank()
+}
+
+test "nothing passes between a revision and its original, or another revision" {
+  original = bank()
+  limas = each(original, original.reshape(original.topology, 8, add_up))
+  var oslo = Node.restore(original.reshape(original.topology, 0, add_up), "Oslo", run: 2)
+  var lima = Node.restore(limas, "Lima", run: 2)
+  ten = oslo.take_packets()[0]
+  expect ten.body == :message(10)
+  expect lima.receive(ten, not_asked) fails :mixed_restore(link("Oslo", "Lima"))
+
+  lima.start_snapshot(900)
+  marker = lima.take_packets().filter(packet => packet.channel.to == "Oslo")[0]
+  expect marker.body is :marker
+  expect oslo.receive(marker, not_asked) fails :mixed_restore(link("Lima", "Oslo"))
+}
+
+test "a copy of a revision is the same revision" {
+  revised = bank().reshape(bank().topology, 0, add_up)
+  var oslo = Node.restore(revised, "Oslo", run: 2)
+  var lima = Node.restore(through_bytes(revised), "Lima", run: 2)
+  to_lima = oslo.take_packets().filter(packet => packet.channel.to == "Lima")
+  expect to_lima.filter_map(packet => lima.receive(packet, not_asked)) == [10, 20]
+}
+
+test "a refusal says what to mend" {
+  expect "{ReshapeError.missing_heir("Pune")}" == "Pune has no heir in the new topology"
+  refusal = ReshapeError.stranded([
+    Stranded { channel: link("a", "b"), messages: 1 },
+    Stranded { channel: link("b", "a"), messages: 3 },
+  ])
+
+  expect "{refusal}"
+    == "the new topology has no channel for some messages in flight: 1 on a -> b, 3 on b -> a"
+}
