@@ -38,5 +38,6 @@ pub type Snapshot<State: Owned, Message: Owned> = snapshot.Snapshot<State, Messa
 pub type Traffic<Message> = snapshot.Traffic<Message>
 pub type Mismatch = snapshot.Mismatch
 
+pub type Route = snapshot.Route
 pub type ReshapeError = snapshot.ReshapeError
 pub type Stranded = snapshot.Stranded

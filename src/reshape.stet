@@ -1,7 +1,13 @@
 // Makes a snapshot of another topology out of this one's states and messages.
 part of snapshot
 
-// An old channel whose usual successor the new topology lacks, and how many messages needed that.
+// Where a message that was in flight goes in the new topology.
+pub type Route =
+  | as_usual  // On the channel from its sender's heir to its receiver's, with the same label.
+  | channel(Channel)
+  | process(Text)  // It's handed to the state maker, for this process.
+
+// This many of an old channel's messages are to go as usual, on a channel that doesn't exist.
 pub data Stranded { channel: Channel, messages: Size }
 
 // Why a snapshot couldn't be reshaped, in the order that they're checked.
@@ -9,6 +15,8 @@ pub type ReshapeError =
   | same_revision(Revision)
   | unknown_old_process(Text)  // It was given an heir, but the snapshot lacks it.
   | missing_heir(Text)         // The new topology lacks this old process's heir.
+  | unknown_channel(Channel)   // The router named it, but the new topology lacks it.
+  | unknown_process(Text)      // Likewise.
   | stranded(List<Stranded>)
 
 ReshapeError is Shown {
@@ -17,6 +25,8 @@ ReshapeError is Shown {
       :same_revision(revision) => "the snapshot is already revision {revision}"
       :unknown_old_process(name) => "{name} was given an heir, but isn't in the snapshot"
       :missing_heir(name) => "{name} has no heir in the new topology"
+      :unknown_channel(channel) => "a message was put on {channel}, which the new topology lacks"
+      :unknown_process(name) => "a message was handed to {name}, which the new topology lacks"
       :stranded(channels) => {
         counts = channels.map(stranded => "{stranded.messages} on {stranded.channel}")
         "the new topology has no channel for some messages in flight: {counts.join(", ")}"
@@ -30,29 +40,39 @@ ReshapeError is Shown {
 //
 // heirs gives the new process that takes over an old one, and one that's unlisted is its own heir.
 //
+// The router is asked once about each message in flight, and is given its old channel. Old channels
+// and processes are always taken in the old topology's order, and messages oldest first.
+//
 // Once every message has a place, make_state is asked for each new process's state. It's given the
-// process's name, and the names and states that it inherits.
+// process's name, the names and states that it inherits, and the messages that were handed to it,
+// with their old channels.
 pub fn Snapshot.reshape<State: Owned + Copy, Message: Owned + Copy, E>(
   self,
   topology: Topology,
   revision: Revision,
   heirs: Map<Text, Text> = Map(),
-  make_state: fn(Str, [(Text, State)]) -> State fails E,
+  router: fn(Channel, Message) -> Route fails E = as_usual,
+  make_state: fn(Str, [(Text, State)], [(Channel, Message)]) -> State fails E,
 ) -> Snapshot<State, Message> fails ReshapeError | E {
   if @revision == revision { fail ReshapeError.same_revision(revision) }
   inherited = @inheritances(topology, heirs)
-  placed = @place_messages(topology, heirs)
+  placed = @place_messages(topology, heirs, router)
 
   var channels = Map<Channel, Traffic<Message>>(), states = Map<Text, State>()
   for channel in topology.channels {
-    in_flight = placed[channel]
+    in_flight = placed.channels[channel]
     channels[channel] = Traffic { sent: in_flight.size, received: 0, in_flight }
   }
 
-  for name in topology.processes { states[name] = make_state(name, inherited[name]) }
+  for name in topology.processes {
+    states[name] = make_state(name, inherited[name], placed.handed[name])
+  }
 
   Snapshot { run: @run, number: @number, revision, topology, states, channels }
 }
+
+// The router that's used if none is given.
+pub fn as_usual<Message>(_channel: Channel, _message: Message) -> Route { :as_usual }
 
 // For each new process, the old ones that it takes over, with their states.
 fn Snapshot.inheritances<State: Owned + Copy, Message: Owned>(
@@ -74,29 +94,54 @@ fn Snapshot.inheritances<State: Owned + Copy, Message: Owned>(
   inherited
 }
 
-fn Snapshot.place_messages<State: Owned, Message: Owned + Copy>(
+// The messages for each new channel, and those handed to each new process.
+data Placed<Message: Owned> {
+  channels: Map<Channel, List<Message>>,
+  handed: Map<Text, List<(Channel, Message)>>,
+}
+
+fn Snapshot.place_messages<State: Owned, Message: Owned + Copy, E>(
   self,
   topology: Topology,
   heirs: Map<Text, Text>,
-) -> Map<Channel, List<Message>> fails ReshapeError {
-  var placed = empty_lists<Channel, Message>(topology.channels), stranded = List<Stranded>()
-  for channel in @topology.channels {
-    usual = Channel {
-      ..channel,
-      from: heir_of(channel.from, heirs),
-      to: heir_of(channel.to, heirs),
-    }
-
-    in_flight = @channels[channel].in_flight
-    if edit placed.get(usual) is some(messages) {
-      messages.extend(in_flight)
-    } else if not in_flight.is_empty() {
-      stranded.push(Stranded { channel, messages: in_flight.size })
-    }
+  router: fn(Channel, Message) -> Route fails E,
+) -> Placed<Message> fails ReshapeError | E {
+  var placed = Placed<Message> {
+    channels: empty_lists(topology.channels),
+    handed: empty_lists(topology.processes),
   }
 
-  if not stranded.is_empty() { fail :stranded(stranded) }
+  var stranded = List<Stranded>()
+  for channel in @topology.channels {
+    usual = usual_channel(channel, heirs)
+    var unplaced: Size = 0
+    for message in @channels[channel].in_flight {
+      match router(channel, message) {
+        :as_usual => if edit placed.channels.get(usual) is some(messages) {
+          messages.push(message)
+        } else {
+          unplaced += 1
+        }
+        :channel(chosen) => {
+          edit messages = placed.channels.get(chosen) else fail ReshapeError.unknown_channel(chosen)
+          messages.push(message)
+        }
+        :process(name) => {
+          edit messages = placed.handed.get(name) else fail ReshapeError.unknown_process(name)
+          messages.push((channel, message))
+        }
+      }
+    }
+
+    if unplaced > 0 { stranded.push(Stranded { channel, messages: unplaced }) }
+  }
+
+  if not stranded.is_empty() { fail ReshapeError.stranded(stranded) }
   placed
+}
+
+fn usual_channel(channel: Channel, heirs: Map<Text, Text>) -> Channel {
+  Channel { ..channel, from: heir_of(channel.from, heirs), to: heir_of(channel.to, heirs) }
 }
 
 fn heir_of(name: Str, heirs: Map<Text, Text>) -> Str { heirs.get(name) else name }

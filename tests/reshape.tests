@@ -2,7 +2,7 @@
 import bytes
 import json
 import snapshots {
-  Channel, Collector, Node, ReshapeError, RunReused, Snapshot, Stranded, Topology, Traffic,
+  Channel, Collector, Node, ReshapeError, Route, RunReused, Snapshot, Stranded, Topology, Traffic,
 }
 
 type Picture = Snapshot<Int, Int>
@@ -54,18 +54,20 @@ fn without_pune() -> Topology { Topology.mesh(["Oslo", "Lima"]) }
 
 fn one_heir(name: Str, heir: Str) -> Map<Text, Text> { Map.of_pairs([(copy name, copy heir)]) }
 
-fn add_up(_name: Str, inherited: [(Text, Int)]) -> Int { inherited.sum(((_, balance)) => balance) }
+fn add_up(_name: Str, inherited: [(Text, Int)], handed: [(Channel, Int)]) -> Int {
+  inherited.sum(((_, balance)) => balance) + handed.sum(((_, amount)) => amount)
+}
 
-fn no_state(_name: Str, _inherited: [(Text, Int)]) -> Int { not_asked() }
+fn no_state(_name: Str, _inherited: [(Text, Int)], _handed: [(Channel, Int)]) -> Int { not_asked() }
 
 fn through_bytes(snapshot: Picture) -> Picture {
   bytes.try_decode<Picture>(bytes.encode(snapshot)) else panic("unreadable")
 }
 
 test "a branch opens" {
-  reshaped = bank().reshape(with_kyiv(), 7, (name, inherited) => {
-    expect inherited.is_empty() == (name == "Kyiv")
-    add_up(name, inherited)
+  reshaped = bank().reshape(with_kyiv(), 7, (name, inherited, handed) => {
+    expect inherited.is_empty() == (name == "Kyiv") and handed.is_empty()
+    add_up(name, inherited, handed)
   })
 
   opened = each(reshaped, through_bytes(reshaped), json.decode<Picture>(json.encode(reshaped)))
@@ -102,6 +104,36 @@ test "a branch can't close while some of its messages have nowhere to go" {
   ])
 }
 
+test "a branch closes, and a router hands those messages to its heir" {
+  var asked = List<(Channel, Int)>(), made = List<Text>()
+  closed = bank()
+    .reshape(
+      without_pune(),
+      7,
+      one_heir("Pune", "Oslo"),
+      router: (channel, amount) => {
+        asked.push((channel, amount))
+        if channel.from == "Lima" or channel.to == "Lima" { :as_usual } else { :process("Oslo") }
+      },
+      make_state: (name, inherited, handed) => {
+        made.push(name)
+        if name == "Oslo" {
+          expect inherited == [("Oslo", 1000), ("Pune", 820)]
+          expect handed == [(link("Oslo", "Pune"), 30), (link("Pune", "Oslo"), 60)]
+        }
+
+        add_up(name, inherited, handed)
+      },
+    )
+
+  expect asked.map(((_, amount)) => amount) == [10, 20, 30, 40, 50, 60, 70]
+  expect asked == bank().to_reinject() and made == ["Oslo", "Lima"]
+  expect closed.states.values() == [1910, 900]
+  expect closed.channels[link("Oslo", "Lima")]
+    == Traffic { sent: 3, received: 0, in_flight: [10, 20, 70] }
+  expect closed.channels[link("Lima", "Oslo")].in_flight == [40, 50]
+}
+
 test "messages between a branch and its heir go on the heir's channel to itself" {
   own = link("Oslo", "Oslo")
   topology = Topology(["Oslo", "Lima"], without_pune().channels.keys() + [own])
@@ -122,6 +154,63 @@ test "two names swap" {
     (link("Pune", "Oslo"), 70),
     (link("Pune", "Lima"), 60),
   ]
+}
+
+fn jobs_for(worker: Str) -> Channel { Channel { from: "source", to: worker, label: "jobs" } }
+
+// Ten jobs have been sent to the one worker.
+fn pipeline(received: Size) -> Picture {
+  topology = Topology(["source", "w1"], [jobs_for("w1")])
+  var nodes = new_nodes(topology)
+  for job in 1..=10 {
+    nodes["source"].send(jobs_for("w1"), job)
+    if job > received { continue }
+    for packet in nodes["source"].take_packets() { _ = nodes["w1"].receive(packet, not_asked) }
+  }
+
+  audit(topology, edit nodes, [0, 0])
+}
+
+fn share_jobs(_channel: Channel, job: Int) -> Route {
+  if job % 2 == 0 { :channel(jobs_for("w2")) } else { :as_usual }
+}
+
+test "one worker becomes two" {
+  before = pipeline(received: 4)
+  expect before.channels.values()
+    == [Traffic { sent: 10, received: 4, in_flight: [5, 6, 7, 8, 9, 10] }]
+
+  topology = Topology(["source", "w1", "w2"], [jobs_for("w1"), jobs_for("w2")])
+  split = before.reshape(topology, 7, router: share_jobs, make_state: add_up)
+  expect split.channels[jobs_for("w1")] == Traffic { sent: 3, received: 0, in_flight: [5, 7, 9] }
+  expect split.channels[jobs_for("w2")] == Traffic { sent: 3, received: 0, in_flight: [6, 8, 10] }
+}
+
+test "the usual channel has the same label, and needn't exist if nothing goes on it" {
+  topology = Topology(["source", "w1", "w2"], [link("source", "w1"), jobs_for("w2")])
+  expect pipeline(received: 4)
+    .reshape(topology, 7, router: share_jobs, make_state: no_state) fails :stranded([
+      Stranded { channel: jobs_for("w1"), messages: 3 },
+    ])
+
+  idle = pipeline(received: 10).reshape(topology, 7, router: share_jobs, make_state: add_up)
+  expect idle.channels.keys() == topology.channels.keys() and idle.to_reinject().is_empty()
+}
+
+test "a router's answer has to be in the new topology, even if messages are stranded before it" {
+  (route, refusal) = each(
+    (Route.channel(link("Oslo", "Rome")), ReshapeError.unknown_channel(link("Oslo", "Rome"))),
+    (Route.process("Rome"), ReshapeError.unknown_process("Rome")),
+    (Route.process("Pune"), ReshapeError.unknown_process("Pune")),
+  )
+
+  expect bank().reshape(
+    without_pune(),
+    7,
+    one_heir("Pune", "Oslo"),
+    router: (_, amount) => if amount == 70 { route } else { :as_usual },
+    make_state: no_state,
+  ) fails refusal
 }
 
 test "each old process needs an heir, and only they can have one" {
@@ -150,10 +239,24 @@ data NoLedger { name: Text }
 
 test "a state maker's failure is passed on, and the snapshot is left as it was" {
   snapshot = bank()
-  expect snapshot.reshape(with_kyiv(), 7, (name, _) => {
+  expect snapshot.reshape(with_kyiv(), 7, (name, _, _) => {
     if name == "Lima" { fail NoLedger { name } }
     0
   }) fails NoLedger { name: "Lima" }
+
+  expect snapshot == bank()
+}
+
+data Disputed { amount: Int }
+
+test "a router's failure is passed on, and the snapshot is left as it was" {
+  snapshot = bank()
+  expect snapshot.reshape(
+    with_kyiv(),
+    7,
+    router: (_, amount) => if amount >= 40 { fail Disputed { amount } } else { :as_usual },
+    make_state: (name, _, _) => fail NoLedger { name },
+  ) fails Disputed { amount: 40 }
 
   expect snapshot == bank()
 }
