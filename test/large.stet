@@ -1,7 +1,7 @@
 // Runs large systems, in which any work that grew with the square of the size would take minutes.
-import snapshots { Channel, Collector, Node, Packet, Piece, Snapshot, Topology }
+import snapshots { Channel, Collector, Node, Packet, Piece, ReshapeError, Snapshot, Topology }
 
-// Each case takes under a second, so this leaves room for a slow or busy machine.
+// Each case takes a few seconds at most, so this leaves room for a slow or busy machine.
 const time_limit = 20s
 
 data WrongCount { what: Text, found: Int, wanted: Int }
@@ -139,6 +139,68 @@ fn many_channels() {
   check("channels with the right counts", counted, 300 * 299)
 }
 
+// Every message that's given is in flight on each channel, and each state is 0.
+fn busy_snapshot(topology: Topology, messages: [Int]) -> Snapshot<Int, Int> {
+  var nodes = nodes_of(topology)
+  for channel in topology.channels {
+    for message in messages { nodes[channel.from].send(channel, message) }
+  }
+
+  for _, edit node in nodes { node.start_snapshot(0) }
+  settle(topology, 1, edit nodes)[0]
+}
+
+fn add_up(_name: Str, inherited: [(Text, Int)], handed: [(Channel, Int)]) -> Int {
+  inherited.sum(((_, state)) => state) + handed.sum(((_, message)) => message)
+}
+
+// Each new process takes over two old ones, and is handed the messages between them.
+fn pairs_merged() {
+  pairs = List.filled_by(150, i => "pair {i}")
+  heirs = Map.of_pairs(List.filled_by(300, i => ("process {i}", pairs[i / 2])))
+  merged = busy_snapshot(Topology.mesh(heirs.keys()), [1; 12]).reshape(
+    Topology.mesh(pairs),
+    1,
+    heirs,
+    router: (channel, _) => {
+      heir = heirs[channel.to]
+      if heirs[channel.from] == heir { :process(heir) } else { :as_usual }
+    },
+    make_state: add_up,
+  )
+
+  check("processes with 24", merged.states.count((_, state) => state == 24), 150)
+  full = merged.channels.count((_, traffic) => traffic.in_flight.size == 48)
+  check("channels with 48 messages", full, 22_350)
+}
+
+// One process's messages are dealt out around a ring, which then becomes one process again.
+fn ring_spread_and_merged() {
+  size = 200_000
+  own = Channel { from: "0", to: "0" }
+  names = List.filled_by(size, i => "{i}")
+  links = List.filled_by(size, i => Channel { from: names[i], to: names[(i + 1) % size] })
+  single = busy_snapshot(Topology(["0"], [own]), List.filled_by(size, i => i))
+  ring = single.reshape(
+    Topology(names, links),
+    1,
+    router: (_, i) => :channel(links[i]),
+    make_state: add_up,
+  )
+  check("busy links", ring.channels.count((_, traffic) => traffic.sent == 1), size)
+
+  heirs = Map.of(names, name => (copy name, copy own.to))
+  merged = ring.reshape(single.topology, 2, heirs, add_up)
+  check("messages back on one channel", merged.channels[own].sent, size)
+
+  var stranded = 0
+  _ = ring.reshape(Topology(["0"], []), 2, heirs, add_up) catch ReshapeError.stranded(channels) {
+    stranded = channels.size
+  }
+
+  check("stranded links", stranded, size)
+}
+
 fn timed<E>(what: Str, work: fn() fails E) fails E | TooSlow {
   started = Clock.monotonic()
   work()
@@ -154,4 +216,6 @@ fn main() {
   timed("100,000 snapshots given up at a node", backlog_at_a_node)
   timed("100,000 skipped numbers", many_skipped_numbers)
   timed("300 processes with 89,700 channels", many_channels)
+  timed("300 processes and 1,076,400 messages, reshaped to 150", pairs_merged)
+  timed("one process reshaped to 200,000 and back", ring_spread_and_merged)
 }
