@@ -39,5 +39,7 @@ pub type Traffic<Message> = snapshot.Traffic<Message>
 pub type Mismatch = snapshot.Mismatch
 
 pub type Route = snapshot.Route
+pub type Inherited<State> = snapshot.Inherited<State>
+pub type Handed<Message> = snapshot.Handed<Message>
 pub type ReshapeError = snapshot.ReshapeError
 pub type Stranded = snapshot.Stranded

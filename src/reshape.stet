@@ -7,6 +7,12 @@ pub type Route =
   | channel(Channel)
   | process(Text)  // It's handed to the state maker, for this process.
 
+// An old process and its state, as its heir is given them.
+pub data Inherited<State> { name: Text, state: State }
+
+// A message that was handed to a process, and its old channel.
+pub data Handed<Message> { channel: Channel, message: Message }
+
 // This many of an old channel's messages are to go as usual, on a channel that doesn't exist.
 pub data Stranded { channel: Channel, messages: Size }
 
@@ -52,7 +58,7 @@ pub fn Snapshot.reshape<State: Owned + Copy, Message: Owned + Copy, E>(
   revision: Revision,
   heirs: Map<Text, Text> = Map(),
   router: fn(Channel, Message) -> Route fails E = as_usual,
-  make_state: fn(Str, [(Text, State)], [(Channel, Message)]) -> State fails E,
+  make_state: fn(Str, [Inherited<State>], [Handed<Message>]) -> State fails E,
 ) -> Snapshot<State, Message> fails ReshapeError | E {
   if @revision == revision { fail ReshapeError.same_revision(revision) }
   inherited = @inheritances(topology, heirs)
@@ -79,16 +85,16 @@ fn Snapshot.inheritances<State: Owned + Copy, Message: Owned>(
   self,
   topology: Topology,
   heirs: Map<Text, Text>,
-) -> Map<Text, List<(Text, State)>> fails ReshapeError {
+) -> Map<Text, List<Inherited<State>>> fails ReshapeError {
   for name, _ in heirs {
     if not @topology.processes.has(name) { fail :unknown_old_process(name) }
   }
 
   // A snapshot that was read may have its states and channels in any order, so go by its topology.
-  var inherited = empty_lists<Text, (Text, State)>(topology.processes)
+  var inherited = empty_lists<Text, Inherited<State>>(topology.processes)
   for name in @topology.processes {
     edit states = inherited.get(heir_of(name, heirs)) else fail :missing_heir(name)
-    states.push((name, @states[name]))
+    states.push(Inherited { name, state: @states[name] })
   }
 
   inherited
@@ -97,7 +103,7 @@ fn Snapshot.inheritances<State: Owned + Copy, Message: Owned>(
 // The messages for each new channel, and those handed to each new process.
 data Placed<Message: Owned> {
   channels: Map<Channel, List<Message>>,
-  handed: Map<Text, List<(Channel, Message)>>,
+  handed: Map<Text, List<Handed<Message>>>,
 }
 
 fn Snapshot.place_messages<State: Owned, Message: Owned + Copy, E>(
@@ -128,7 +134,7 @@ fn Snapshot.place_messages<State: Owned, Message: Owned + Copy, E>(
         }
         :process(name) => {
           edit messages = placed.handed.get(name) else fail ReshapeError.unknown_process(name)
-          messages.push((channel, message))
+          messages.push(Handed { channel, message })
         }
       }
     }

@@ -1,5 +1,7 @@
 // Runs large systems, in which any work that grew with the square of the size would take minutes.
-import snapshots { Channel, Collector, Node, Packet, Piece, ReshapeError, Snapshot, Topology }
+import snapshots {
+  Channel, Collector, Handed, Inherited, Node, Packet, Piece, ReshapeError, Snapshot, Topology,
+}
 
 // Each case takes a few seconds at most, so this leaves room for a slow or busy machine.
 const time_limit = 20s
@@ -150,8 +152,8 @@ fn busy_snapshot(topology: Topology, messages: [Int]) -> Snapshot<Int, Int> {
   settle(topology, 1, edit nodes)[0]
 }
 
-fn add_up(_name: Str, inherited: [(Text, Int)], handed: [(Channel, Int)]) -> Int {
-  inherited.sum(((_, state)) => state) + handed.sum(((_, message)) => message)
+fn add_up(_name: Str, inherited: [Inherited<Int>], handed: [Handed<Int>]) -> Int {
+  inherited.sum(item => item.state) + handed.sum(item => item.message)
 }
 
 // Each new process takes over two old ones, and is handed the messages between them.

@@ -110,7 +110,8 @@ test "an old snapshot has no revision, and nor do the old packets of a node rest
 }
 
 test "an old snapshot can be reshaped, and a node restored from that refuses those packets" {
-  reshaped = old_snapshot().reshape(Topology(["a"], [own]), 0, (_, inherited, _) => inherited[0].1)
+  reshaped =
+    old_snapshot().reshape(Topology(["a"], [own]), 0, (_, inherited, _) => inherited[0].state)
   expect reshaped.states["a"] == 70 and reshaped.to_reinject() == [(own, 30)]
 
   var node = Node.restore(reshaped, "a", run: 3)

@@ -2,7 +2,8 @@
 import bytes
 import json
 import snapshots {
-  Channel, Collector, Node, ReshapeError, Route, RunReused, Snapshot, Stranded, Topology, Traffic,
+  Channel, Collector, Handed, Inherited, Node, ReshapeError, Route, RunReused, Snapshot, Stranded,
+  Topology, Traffic,
 }
 
 type Picture = Snapshot<Int, Int>
@@ -54,11 +55,11 @@ fn without_pune() -> Topology { Topology.mesh(["Oslo", "Lima"]) }
 
 fn one_heir(name: Str, heir: Str) -> Map<Text, Text> { Map.of_pairs([(copy name, copy heir)]) }
 
-fn add_up(_name: Str, inherited: [(Text, Int)], handed: [(Channel, Int)]) -> Int {
-  inherited.sum(((_, balance)) => balance) + handed.sum(((_, amount)) => amount)
+fn add_up(_name: Str, inherited: [Inherited<Int>], handed: [Handed<Int>]) -> Int {
+  inherited.sum(item => item.state) + handed.sum(item => item.message)
 }
 
-fn no_state(_name: Str, _inherited: [(Text, Int)], _handed: [(Channel, Int)]) -> Int { not_asked() }
+fn no_state(_name: Str, _inherited: [Inherited<Int>], _handed: [Handed<Int>]) -> Int { not_asked() }
 
 fn through_bytes(snapshot: Picture) -> Picture {
   bytes.try_decode<Picture>(bytes.encode(snapshot)) else panic("unreadable")
@@ -118,8 +119,12 @@ test "a branch closes, and a router hands those messages to its heir" {
       make_state: (name, inherited, handed) => {
         made.push(name)
         if name == "Oslo" {
-          expect inherited == [("Oslo", 1000), ("Pune", 820)]
-          expect handed == [(link("Oslo", "Pune"), 30), (link("Pune", "Oslo"), 60)]
+          expect inherited
+            == [Inherited { name: "Oslo", state: 1000 }, Inherited { name: "Pune", state: 820 }]
+          expect handed == [
+            Handed { channel: link("Oslo", "Pune"), message: 30 },
+            Handed { channel: link("Pune", "Oslo"), message: 60 },
+          ]
         }
 
         add_up(name, inherited, handed)

@@ -3,7 +3,9 @@
 // places.
 import json { Json }
 import random
-import snapshots { Channel, ReshapeError, Route, Snapshot, Stranded, Topology, Traffic }
+import snapshots {
+  Channel, Handed, Inherited, ReshapeError, Route, Snapshot, Stranded, Topology, Traffic,
+}
 
 const names: List<Text> = ["a", "b", "c", "d"]
 
@@ -26,7 +28,7 @@ data Reshaping {
 }
 
 // What the state maker is given for one process.
-data Given { name: Text, inherited: List<(Text, Int)>, handed: List<(Channel, Int)> }
+data Given { name: Text, inherited: List<Inherited<Int>>, handed: List<Handed<Int>> }
 
 // A message, with its old channel and its new place.
 data Move { channel: Channel, message: Int, to: Route }
@@ -89,8 +91,9 @@ fn Reshaping.given_to(self, name: Str) -> Given {
     name,
     inherited: @snapshot.topology.processes.keys()
       .filter(old_name => @heir(old_name) == name)
-      .map(old_name => (copy old_name, @snapshot.states[old_name])),
-    handed: @moves_to(:process(name)).map(move => (move.channel, move.message)),
+      .map(old_name => Inherited { name: old_name, state: @snapshot.states[old_name] }),
+    handed: @moves_to(:process(name))
+      .map(move => Handed { channel: move.channel, message: move.message }),
   }
 }
 
