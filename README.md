@@ -45,7 +45,7 @@ That prints `ann 100, bob 70` and `30 on bob -> ann`. demo/main.stet is a bank t
 - **Use a new run number whenever the system starts or is restored,** and give the same one to every node and the collector. That's how leftovers from before a crash are recognized. `snapshot.run + 1` won't do, since a second restore of that snapshot would repeat it.
 - **Restore every process together, from the same snapshot.** Each one resumes from `snapshot.states[name]`, with a node from `Node.restore`.
 
-Two nodes *began alike* if both are new, or both were restored from snapshots of the same run and number. If a packet's sender and receiver didn't, `receive` fails with `:mixed_restore` and the channel, so a mixed restore shows at the first packet between them.
+Two nodes *began alike* if both are new, or both were restored from snapshots of the same run, number and [revision](#reshaping). If a packet's sender and receiver didn't, `receive` fails with `:mixed_restore` and the channel, so a mixed restore shows at the first packet between them.
 
 The package can't tell if you repeat an earlier run's number. Messages can then be lost or doubled, with no error.
 
@@ -66,11 +66,56 @@ The package can't tell if you repeat an earlier run's number. Messages can then 
 | `collector.abandon_through(number)` | Gives up on that snapshot and the older ones. Their late pieces fail with `:closed`. With 0, it does nothing. |
 | `snapshot.states`, `snapshot.channels` | Give each process's state, and each channel's counts and messages in flight. |
 | `snapshot.to_reinject()` | Lists the messages in flight, for restoring by your own means. |
+| `snapshot.reshape(topology, revision, heirs, router, make_state)` | [Makes a snapshot of another topology](#reshaping), and leaves this one as it was. `heirs` and `router` can be left out. |
+| `snapshot.revision` | Gives a reshaped snapshot's revision. A collected one has none. |
 | `Node.restore(snapshot, name, run)` | Makes a node with those messages already queued on its outgoing channels. |
 
 Packets, pieces and snapshots can be written as JSON or bytes if your state and message types can. They carry those types' versions, so a later build upgrades what an earlier one wrote (`stet doc HOW.migrate`). If you save one inside a type of your own, that type needs `is_saved = true`.
 
 A packet that was written before packets said how their sender began counts as a new node's, so a restored node refuses it. A build from before then can't read today's packets as bytes, and doesn't check them as JSON, so upgrade all of a system's processes together.
+
+Snapshots and packets that were written before there were revisions still read, and have none. A build from before then can't read today's snapshots or packets as bytes, and ignores their revisions as JSON.
+
+## Reshaping
+To resume with other processes or channels, reshape a snapshot. The result is saved, read, restored and reshaped like any other.
+
+```stet
+import local/snapshots { Snapshot, Topology }
+
+// Pune closes, and Oslo takes it over.
+fn close_pune(bank: Snapshot<Int, Int>, revision: Int) -> Snapshot<Int, Int> {
+  bank.reshape(
+    Topology.mesh(["Oslo", "Lima"]),
+    revision,
+    heirs: Map.of_pairs([("Pune", "Oslo")]),
+    // Money between Oslo and Pune no longer has a channel, so it goes into Oslo's balance.
+    router: (channel, _) => {
+      if channel.from == "Lima" or channel.to == "Lima" { :as_usual } else { :process("Oslo") }
+    },
+    make_state: (_, inherited, handed) => {
+      inherited.sum(branch => branch.state) + handed.sum(payment => payment.message)
+    },
+  )
+}
+```
+- **The revision** is any whole number, new for each reshaping.
+- **The heirs** say which new process takes over an old one. An unlisted process is its own heir, and several may share one. They aren't followed in chains, so two processes can swap names.
+- **The router** is asked once about each message in flight, with its old channel. It answers `:channel(new_channel)`, `:process(name)` to hand the message to a new process, or `:as_usual`, which is the channel from the sender's heir to the receiver's heir, with the same label. Without a router, all go as usual.
+- **The state maker** is then asked once for each new process's state, in the new topology's order. It's given the process's name, the `name` and `state` of each process that it inherits, and the old `channel` and `message` of all that was handed to it. Either list may be empty. Whatever it leaves out of its answer is gone.
+
+Old processes and channels are taken in the old topology's order, and each channel's messages oldest first. The result keeps the run and number, so it still has to be restored under a new run. Each of its channels counts 0 received, and as many sent as it has in flight.
+
+**Reshape once, and give every process the result.** Two reshapings of a snapshot that share a revision can't be told apart. Nodes restored from them accept each other's packets, and messages can then be lost or doubled, with no error.
+
+If the router or the state maker fails, you get its failure. A `ReshapeError` gives the first of these that applies:
+
+| Reason | What's wrong |
+|-|-|
+| `:same_revision(revision)` | The revision is the snapshot's own. |
+| `:unknown_old_process(name)` | An heir is given for a process that the snapshot lacks. |
+| `:missing_heir(name)` | This old process's heir isn't in the new topology. |
+| `:unknown_channel(channel)`, `:unknown_process(name)` | The router named one that the new topology lacks. |
+| `:stranded(channels)` | Messages are to go as usual, but the new topology lacks that channel. It lists every such old `channel`, with its number of those `messages`. An empty channel may simply go. |
 
 ## Giving snapshots up
 A node keeps a copy of each message from a snapshot's cut until that channel's marker arrives. If it never does, `node.copies_held()` keeps growing. Call `abandon_through` on the collector and on whichever nodes you can reach, at any time. Each acts only for itself, and later snapshots complete whether or not the others were told.
@@ -89,7 +134,15 @@ The call is quick however large the number, but **the next `start_snapshot` may 
 
 **Of a channel whose transport keeps order and loses nothing** (src/delivery.stet). No send or packet is refused, and every message arrives, including those that a restore put back. That holds for two ends that are both new or both restored from one snapshot, whatever snapshots are under way or given up, and however late the nodes are emptied.
 
-**Of two nodes that didn't begin alike** (src/mixing.stet). Neither accepts any message or marker of the other's, whatever else they do.
+**Of two nodes that didn't begin alike** (src/mixing.stet). Neither accepts any message or marker of the other's, whatever else they do. That includes two revisions of a snapshot, and a revision and its original.
+
+**Of a reshaping that succeeds** (src/reshape.stet), whatever the router answers:
+- Each message in flight is on exactly one new channel or handed to exactly one process, and there are no others.
+- Messages from one old channel that go to the same place keep their order.
+- Each old state goes to its heir, and to no other process. Each new state is the state maker's answer to just what that process inherited and was handed.
+- The result has the same run and number, the new revision, and just the new topology's processes and channels, in order. Each channel counts 0 received, and as many sent as it has in flight.
+
+That a message's place is the one that the router chose, or the usual one, is only tested, and so is that a valid reshaping isn't refused.
 
 **Of each call:**
 - No snapshot holds up a message. A send on the node's own channel always succeeds, and a message whose turn it is, from a node that began alike, comes straight out of `receive`.
@@ -108,11 +161,13 @@ The call is quick however large the number, but **the next `start_snapshot` may 
 **Where the proofs stop:**
 - The first two theorems take it that you do [your part](#your-part), that the nodes and the collector have one topology, and that nothing alters or forges a packet or a piece of the current run. The third is about packets as their sender made them.
 - The package is generic, and the proofs are checked for Int messages, with states that are an Int or a pair of counts.
+- The first three claims about a reshaping are for a state maker that edits nothing and uses no ports. With any other, sharing out the states and messages is still proved, and making the snapshot from those shares is only tested.
 - The claims are about calls that return, so they don't rule out a panic, as when memory runs out or a count passes 2^56.
 
 ## What's only tested, or checked as it runs
 - Tested on random systems of one to seven processes, against each process's full history, with nodes that are emptied at once or late: that markers spread until a snapshot completes, that it does so unless a node gave it up before making its pieces, that it has the states that were supplied for it, that it lists things in the topology's order, and `unreached_from`.
+- Tested on 3,000 random reshapings, against a slow version: where each message goes, the order of a new channel's messages, what the router and the state maker are asked and in what order, and which refusal is given, if any.
 - Tested on random values: that JSON and bytes read back as they were written, or upgraded if a type has a new version.
-- Tested by examples: which reason a refusal gives, that `local_state` is only called when a snapshot needs it, and that packets, pieces and snapshots from before packets said how their sender began still read.
+- Tested by examples: which reason a refusal gives, that `local_state` is only called when a snapshot needs it, and that packets, pieces and snapshots from before packets said how their sender began, or from before revisions, still read.
 - Checked whenever a snapshot is read from JSON or bytes: it has every process and channel of its topology, and each channel's counts add up.
-- test/large.stet runs a million messages in flight, 100,000 overlapping snapshots, a backlog of 100,000 that are closed one at a time, a node that gives up 100,000 snapshots and a million copies one snapshot at a time, a start that skips 100,000 numbers, and 300 fully connected processes. Each takes about a second or less.
+- test/large.stet runs a million messages in flight, 100,000 overlapping snapshots, a backlog of 100,000 that are closed one at a time, a node that gives up 100,000 snapshots and a million copies one snapshot at a time, a start that skips 100,000 numbers, 300 fully connected processes, a reshaping of those and a million messages to 150, and a reshaping of one process to 200,000 and back. Each takes about a second or less.
