@@ -1,7 +1,8 @@
 # Notes
 
 ## Open questions about the spec
-None.
+- **Is it all right that a snapshot makes a waiting message too late to take back?** If Ann sends 10 and then records 90, that snapshot needs the 10 in flight. Taking it back would lose the money or make the pieces a `Mismatch`, against rules 2, 7 and 8. So `take_back` gives nothing, unless Ann's node gave that snapshot up before making all of its pieces, since it then can't complete.
+- **Should a message that a restore put back be open to taking back?** It's waiting in the node, but rule 5 says that it's delivered, so `take_back` gives nothing. Allowing it would spoil no snapshot, but rule 5 would need an exception.
 
 ## Rules that must always hold
 1. No snapshot shows a message received without showing it sent.
@@ -17,6 +18,8 @@ None.
 11. Giving snapshots up never holds up, drops or reorders a message, and never changes what a snapshot that completes shows.
 12. Reshaping loses and doubles nothing. Each old state goes to exactly one heir, and each message in flight is on exactly one new channel or handed to exactly one process.
 13. Messages from one old channel that a reshaping sends to the same place keep their order.
+14. A message that I've taken back is never delivered. It counts as never sent.
+15. Every other message is still delivered exactly once, in its channel's order.
 
 ## Other rules that a user would notice
 - Snapshots are numbered 1, 2, 3 across the whole system. So the one that `start_snapshot` names may have begun elsewhere before the call, and another node or the collector may have given it up.
