@@ -6,7 +6,7 @@ import ./wire {
   ChannelReport, Packet, Piece, Position, ProcessReport, Run, SnapshotId, SnapshotNumber,
 }
 
-// Why a node refused to send or receive. It's left as it was.
+// Why a node refused to send, take back or receive. It's left as it was.
 pub type ChannelError =
   | unknown_channel(Channel)  // The node isn't at that end of such a channel.
   | wrong_run(Run)
@@ -47,6 +47,8 @@ pub unique type Node<State: Owned, Message: Owned + Copy> {
   // How many markers each outgoing channel has been sent.
   internal readonly marked: Size = 0,
   internal readonly sent: Map<Channel, Size>,
+  // How many of each channel's first messages were put back by a restore.
+  internal readonly reinjected: Map<Channel, Size> = Map(),
   internal readonly inlets: Map<Channel, Inlet<Message>>,
   internal readonly packets: List<Packet<Message>> = [],
   internal readonly pieces: List<Piece<State, Message>> = [],
@@ -59,8 +61,8 @@ pub unique type Node<State: Owned, Message: Owned + Copy> {
   claim every _, inlet in @inlets {
     inlet.cuts.size == max(@recorded - max(inlet.next.markers, @abandoned), 0)
   }
-  // What's queued stays queued, in its place, until it's taken.
-  claim every pub method except [take_packets] { (old @packets).is_prefix_of(@packets) }
+  // What's queued stays queued, in its place, until it's taken or taken back.
+  claim every pub method except [take_packets, take_back] { (old @packets).is_prefix_of(@packets) }
   claim every pub method except [take_pieces] { (old @pieces).is_prefix_of(@pieces) }
   claim every pub method { @name == old @name and @run == old @run }
   claim every pub method except [abandon_through] { @abandoned == old @abandoned }
@@ -160,6 +162,7 @@ pub fn Node.restore(snapshot: Snapshot<State, Message>, name: Str, run: Run) -> 
     }
   }
 
+  node.reinjected = node.sent
   node
 }
 
@@ -204,6 +207,27 @@ pub fn Node.send(edit self, channel: Channel, take message: Message) fails Chann
   })
 
   count += 1
+}
+
+// Removes the newest message that's still queued on the channel, which then counts as never sent.
+// Returns none if there isn't one, or if a snapshot or a restore depends on its being delivered.
+pub fn Node.take_back(edit self, channel: Channel) -> Message? fails ChannelError {
+  edit count = @sent.get(channel) else fail :unknown_channel(channel)
+  at = try @packets.find_last_where(
+    packet => packet.channel == channel and packet.body is :message(_)
+  )
+  position = @packets[at].position
+  if position.markers < @recorded or position.messages < (@reinjected.get(channel) else 0) {
+    return none
+  }
+
+  count -= 1
+  for edit later in @packets[at + 1..] {
+    if later.channel == channel { later.position.messages = count }
+  }
+
+  :message(message) = @packets.remove(at).body else panic("it was found as a message")
+  message
 }
 
 // Returns the packet's message, or none if it's a marker. A snapshot's first marker calls
