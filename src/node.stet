@@ -44,6 +44,8 @@ pub unique type Node<State: Owned, Message: Owned + Copy> {
   pub readonly recorded: Size = 0,
   // This snapshot and all older ones have been given up.
   internal readonly abandoned: Size = 0,
+  // The newest of those whose pieces had all been made by then, so that it may still complete.
+  internal readonly abandoned_too_late: Size = 0,
   // How many markers each outgoing channel has been sent.
   internal readonly marked: Size = 0,
   internal readonly sent: Map<Channel, Size>,
@@ -212,12 +214,13 @@ pub fn Node.send(edit self, channel: Channel, take message: Message) fails Chann
 // Removes the newest message that's still queued on the channel, which then counts as never sent.
 // Returns none if there isn't one, or if a snapshot or a restore depends on its being delivered.
 pub fn Node.take_back(edit self, channel: Channel) -> Message? fails ChannelError {
+  viable = @newest_viable()
   edit count = @sent.get(channel) else fail :unknown_channel(channel)
   at = try @packets.find_last_where(
     packet => packet.channel == channel and packet.body is :message(_)
   )
   position = @packets[at].position
-  if position.markers < @recorded or position.messages < (@reinjected.get(channel) else 0) {
+  if position.markers < viable or position.messages < (@reinjected.get(channel) else 0) {
     return none
   }
 
@@ -392,11 +395,22 @@ pub fn Node.abandon_through(edit self, number: Size) {
   }
 
   // It queues nothing, and each channel keeps its place and its later recordings.
-  claim identical(self, Node { ..old self, abandoned: @abandoned, inlets: @inlets })
+  claim identical(self, Node {
+    ..old self,
+    abandoned: @abandoned,
+    abandoned_too_late: @abandoned_too_late,
+    inlets: @inlets,
+  })
+
   claim every channel: Channel { @inlets.has(channel) == (old @inlets).has(channel) }
   claim every channel, inlet in @inlets { inlet.is_tail_of((old @inlets)[channel]) }
 
   if number <= @abandoned { return }
+
+  var finished = min(number, @recorded)
+  for _, inlet in @inlets { finished = min(finished, inlet.next.markers) }
+  if finished > @abandoned { @abandoned_too_late = finished }
+
   @abandoned = number
   later_snapshots = max(@recorded - number, 0)
   for _, edit inlet in @inlets { inlet.keep_newest(later_snapshots) }
@@ -425,6 +439,12 @@ pub fn Node.take_pieces(edit self) -> List<Piece<State, Message>> {
   claim identical(result, old @pieces) and identical(self, Node { ..old self, pieces: [] })
 
   replace(edit @pieces, [])
+}
+
+// The newest snapshot that it has recorded and that may complete, for all that it knows, or else 0.
+// One that it gave up before making all of its pieces never will.
+fn Node.newest_viable(self) -> Size {
+  if @recorded > @abandoned { @recorded } else { @abandoned_too_late }
 }
 
 // Sends the next snapshot's markers without recording it.

@@ -131,6 +131,40 @@ test "markers that were only passed on don't stop a message from being taken bac
   expect snapshot.channels[to_bob] == Traffic<Int> { sent: 2, received: 0, in_flight: [10, 5] }
 }
 
+test "giving up an unfinished snapshot frees the messages that only it had counted" {
+  var ann = node("Ann"), bob = node("Bob")
+  ann.send(to_bob, 10)
+  bob.start_snapshot(100)
+  _ = carry(edit bob, edit ann, balance: 90)
+  ann.send(to_bob, 20)
+  expect ann.start_snapshot(70) == 2
+  if each(true, false) { ann.abandon_through(1) }
+  expect ann.take_back(to_bob) is none
+
+  // Ann has made all of her pieces of snapshot 1, so it still completes, and needs the 10.
+  ann.abandon_through(each(2, 1 << 56))
+  expect ann.take_back(to_bob) == 20
+  expect ann.take_back(to_bob) is none
+  expect carry(edit ann, edit bob) == [10]
+  expect carry(edit bob, edit ann).is_empty()
+
+  [snapshot] = completed(edit ann, edit bob) else panic("one should complete")
+  expect snapshot.number == 1 and snapshot.states.values() == [90, 100]
+  expect snapshot.channels[to_bob] == Traffic<Int> { sent: 1, received: 0, in_flight: [10] }
+}
+
+test "a node with no incoming channels has finished a snapshot as soon as it starts one" {
+  topology = Topology(["Ann", "Bob"], [to_bob])
+  var ann = node("Ann", topology), bob = node("Bob", topology)
+  ann.send(to_bob, 10)
+  ann.start_snapshot(90)
+  ann.abandon_through(1)
+  expect ann.take_back(to_bob) is none
+  expect carry(edit ann, edit bob, balance: 110) == [10]
+  [snapshot] = completed(edit ann, edit bob, topology) else panic("one should complete")
+  expect snapshot.states.values() == [90, 110]
+}
+
 test "a message that a restore put back stays, and a newer one can go" {
   var ann = node("Ann"), bob = node("Bob")
   ann.send(to_bob, 10)
