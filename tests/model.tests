@@ -13,6 +13,7 @@ data Link { from: Who, to: Who, is_second: Bool }
 // A u8 picks one of the channels, pieces, packets or snapshots that there are at the time.
 type Step =
   | send(u8)
+  | take_back(u8)
   | deliver(u8)
   | start(Who)
   | give_up(Who, u8)
@@ -34,6 +35,8 @@ data Ledger {
   // The state that it supplied for each snapshot that it recorded.
   supplied: Map<Size, History> = Map(),
   given_up: Size = 0,
+  // Those that it gave up before it had made all of its pieces.
+  spoiled: Set<Size> = Set(),
   // The pieces that should be queued: each one's snapshot, and its channel unless it's the state.
   queued: List<(Size, Channel?)> = [],
 }
@@ -62,14 +65,16 @@ type World {
   // The histories as they were when this run began.
   resumed_from: List<History>,
   next_message: Int = 0,
+  // The messages that were sent in this run and are still in their nodes, oldest first.
+  waiting: List<(Channel, Int)> = [],
+  reinjected: Set<Int> = Set(),
+  taken_back: Set<Int> = Set(),
   on_wire: List<Packet<Int>> = [],
   all_packets: List<Packet<Int>> = [],
   in_mail: List<Piece<History, Int>> = [],
   ledgers: List<Ledger>,
   // How many markers each channel has delivered in this run.
   markers: Map<Channel, Size> = Map(),
-  // The snapshots of this run that a process gave up before it had made all of its pieces.
-  spoiled: Set<Size> = Set(),
   // For each snapshot of this run, what the collector hasn't been given.
   missing: Map<Size, Missing> = Map(),
   snapshots: List<Snapshot<History, Int>> = [],
@@ -112,6 +117,7 @@ fn World.step(edit self, step: Step) {
   channels = @topology.channels.keys()
   match step {
     :send(choice) => if pick(channels.size, choice) is some(at) { @send(channels[at]) }
+    :take_back(choice) => if pick(channels.size, choice) is some(at) { @take_back(channels[at]) }
     :deliver(choice) => if pick(@on_wire.size, choice) is some(at) {
       @deliver(@on_wire[at].channel)
     }
@@ -136,6 +142,13 @@ fn World.empty_nodes(edit self) {
 
 fn World.take_packets(edit self, who: Int) {
   packets = @nodes[who].take_packets()
+  messages = packets.filter_map(packet => {
+    :message(number) = packet.body else return none
+    if @reinjected.has(number) { none } else { (copy packet.channel, number) }
+  })
+
+  expect messages == @waiting.filter(event => event.0.from == names[who])
+  @waiting.retain(event => event.0.from != names[who])
   @on_wire.extend(packets)
   @all_packets.extend(packets)
 }
@@ -155,6 +168,28 @@ fn World.send(edit self, channel: Channel) {
   @next_message += 1
   @nodes[index_of(channel.from)].send(channel, @next_message)
   @histories[index_of(channel.from)].sent.push((channel, @next_message))
+  @waiting.push((channel, @next_message))
+}
+
+// The newest waiting message comes back, unless it's in a state that the sender supplied for a
+// snapshot which it hasn't spoiled.
+fn World.take_back(edit self, channel: Channel) {
+  who = index_of(channel.from)
+  answer = @nodes[who].take_back(channel)
+  ledger = @ledgers[who]
+  if on(channel, @waiting).last() is some(newest)
+      and ledger.supplied.all(
+        (number, state) => ledger.spoiled.has(number) or not state.sent.has((channel, newest))
+      ) {
+    expect answer == newest
+    @taken_back.add(newest)
+    @waiting.retain(event => event.1 != newest)
+    @histories[who].sent.retain(event => event.1 != newest)
+  } else {
+    expect answer is none
+  }
+
+  @check_node(who)
 }
 
 fn World.start(edit self, who: Int) {
@@ -174,12 +209,16 @@ fn World.give_up(edit self, who: Int, choice: u8) {
   for number in @ledgers[who].given_up + 1..=through {
     is_done = @ledgers[who].supplied.has(number)
       and @incoming(who).all(channel => @markers_on(channel) >= number)
-    if not is_done { @spoiled.add(number) }
+    if not is_done { @ledgers[who].spoiled.add(number) }
     @ledgers[who].given_up = number
   }
 
   @nodes[who].abandon_through(through)
   @check_node(who)
+}
+
+fn World.is_spoiled(self, number: Size) -> Bool {
+  @ledgers.any(ledger => ledger.spoiled.has(number))
 }
 
 // A node holds each message that came after the cut of a snapshot which it hasn't given up, and
@@ -212,6 +251,7 @@ fn World.deliver(edit self, channel: Channel) {
   expect (message is none) == is_marker
   if is_marker and latest > @ledgers[who].given_up { @ledgers[who].queued.push((latest, channel)) }
   if message is some(number) {
+    expect not @taken_back.has(number)
     sent = on(channel, @histories[index_of(channel.from)].sent)
     expect number == sent[on(channel, @histories[who].received).size]
     @histories[who].received.push((channel, number))
@@ -289,10 +329,11 @@ fn World.restore(edit self, snapshot: Snapshot<History, Int>) {
   @histories = @names().map(name => snapshot.states[name])
   @resumed_from = @histories
   @collector = Collector.new(@topology, @run)
+  @waiting.clear()
+  @reinjected = Set.of(snapshot.to_reinject().map(event => event.1))
   @on_wire.clear()
   @ledgers = List.filled(@nodes.size, Ledger {})
   @markers.clear()
-  @spoiled.clear()
   @missing.clear()
 }
 
@@ -317,10 +358,10 @@ fn World.settle(edit self) {
   while not @in_mail.is_empty() { @step(:collect(0)) }
   for number in 1..=latest {
     completed = @snapshots.count(snapshot => snapshot.run == @run and snapshot.number == number)
-    expect completed == if @spoiled.has(number) { 0 } else { 1 }
+    expect completed == if @is_spoiled(number) { 0 } else { 1 }
   }
 
-  expect @collector.incomplete().all(number => @spoiled.has(number))
+  expect @collector.incomplete().all(number => @is_spoiled(number))
   expect @nodes.all(node => node.copies_held() == 0)
   for channel in @topology.channels {
     sent = on(channel, @histories[index_of(channel.from)].sent)
@@ -399,4 +440,32 @@ test "the same holds on larger rings, with a second channel and a shortcut" {
   links.push(Link { from: 0, to: 1, is_second: true })
   links.push(Link { from: 3, to: 1, is_second: true })
   long_run(count, links, seed: each(1..=4), steps: 2000)
+}
+
+// Nodes are emptied seldom, and give up often, so that messages wait behind markers of every kind.
+test "the same holds when messages are taken back from long queues" {
+  count = each(1, 2, 3)
+  var links = List.filled_by(count, from => Link { from, to: (from + 1) % count, is_second: false })
+  if each(false, true) { links.pop() }
+  links.push(Link { from: 0, to: 1, is_second: true })
+
+  var rng = random.new(each(1..=10)), world = World.new(count, links, :lazy)
+  for _ in 0..1000 {
+    (who, choice) = (rng.below(count), u8(rng.below(256)))
+    world.step(match rng.below(200) {
+      0..=44 => :send(choice)
+      45..=89 => :take_back(choice)
+      90..=139 => :deliver(choice)
+      140..=147 => :start(who)
+      148..=157 => :give_up(who, choice)
+      158..=167 => :take_packets(who)
+      168..=173 => :take_pieces(who)
+      174..=194 => :collect(choice)
+      195..=198 => :misdeliver(choice)
+      else => :restore(choice)
+    })
+  }
+
+  world.settle()
+  expect not world.taken_back.is_empty() and not world.snapshots.is_empty()
 }
