@@ -86,7 +86,7 @@ fn act(edit node: Node<Counts, Int>, action: Action, edit line: Line) {
   claim identical(line, Line { ..old line, sent: line.sent, wire: line.wire })
   claim (old line.sent).is_prefix_of(line.sent) and (old line.wire).is_prefix_of(line.wire)
   claim node.name == line.channel.from or identical(line, old line)
-  claim if action is :take_packets { node.packets.is_empty() }
+  claim if action is :take_packets { node.packets().is_empty() }
 
   is_sender = node.name == line.channel.from
   spec before = node
@@ -195,7 +195,7 @@ proof fn markers_follow_on(line: Line, before: Node<Counts, Int>, node: Node<Cou
   require identical(node.sent, before.sent) and node.has_queued_markers_since(before)
   claim line.explains_sender(node)
 
-  added = node.packets[before.packets.size..].filter(packet => packet.channel == line.channel)
+  added = node.packets()[before.packets().size..].filter(packet => packet.channel == line.channel)
   more_markers(line, line.wire + before.packets_on(line.channel), added)
 }
 

@@ -1,5 +1,6 @@
 // Wraps the channels of one process. It does no input or output, and never waits.
 import ./inlet { Inlet }
+import ./outbox { Outbox }
 import ./snapshot { Snapshot }
 import ./topology { Channel, Topology, TopologyError }
 import ./wire {
@@ -52,7 +53,7 @@ pub unique type Node<State: Owned, Message: Owned + Copy> {
   // How many of each channel's first messages were put back by a restore.
   internal readonly reinjected: Map<Channel, Size> = Map(),
   internal readonly inlets: Map<Channel, Inlet<Message>>,
-  internal readonly packets: List<Packet<Message>> = [],
+  internal readonly outbox: Outbox<Message> = Outbox.new(),
   internal readonly pieces: List<Piece<State, Message>> = [],
 }
   // Markers go out for each snapshot that's recorded, and otherwise only for those given up.
@@ -64,12 +65,14 @@ pub unique type Node<State: Owned, Message: Owned + Copy> {
     inlet.cuts.size == max(@recorded - max(inlet.next.markers, @abandoned), 0)
   }
   // What's queued stays queued, in its place, until it's taken or taken back.
-  claim every pub method except [take_packets, take_back] { (old @packets).is_prefix_of(@packets) }
+  claim every pub method except [take_packets, take_back] {
+    (old @packets()).is_prefix_of(@packets())
+  }
   claim every pub method except [take_pieces] { (old @pieces).is_prefix_of(@pieces) }
   claim every pub method { @name == old @name and @run == old @run }
   claim every pub method except [abandon_through] { @abandoned == old @abandoned }
   // Every packet says how its sender began, and that never changes.
-  claim every packet in @packets { packet.restored_from == @restored_from }
+  claim every packet in @packets() { packet.restored_from == @restored_from }
   claim every pub method { @restored_from == old @restored_from }
 
 pub fn Node.new(topology: Topology, name: Str, run: Run) -> Node<State, Message>
@@ -173,12 +176,12 @@ pub fn Node.send(edit self, channel: Channel, take message: Message) fails Chann
   // No snapshot can hold a message up.
   claim fails == not (old @sent).has(channel)
   claim if fails { identical(self, old self) }
-  claim identical(self, Node { ..old self, sent: @sent, packets: @packets })
+  claim identical(self, Node { ..old self, sent: @sent, outbox: @outbox })
   claim if succeeds {
-    @packets.size == old @packets.size + 1
-      and identical(@packets[..old @packets.size], old @packets)
-      and identical(@packets[old @packets.size].body, :message(old message))
-      and @packets[old @packets.size].is_at(@run, channel, (old @sent)[channel], @marked)
+    @packets().size == old @packets().size + 1
+      and identical(@packets()[..old @packets().size], old @packets())
+      and identical(@packets()[old @packets().size].body, :message(old message))
+      and @packets()[old @packets().size].is_at(@run, channel, (old @sent)[channel], @marked)
   }
 
   claim if succeeds {
@@ -200,7 +203,7 @@ pub fn Node.send(edit self, channel: Channel, take message: Message) fails Chann
 
   edit count = @sent.get(channel) else fail :unknown_channel(channel)
   position = Position { messages: count, markers: @marked }
-  @packets.push(Packet {
+  @outbox.push(Packet {
     run: @run,
     restored_from: @restored_from,
     channel,
@@ -214,22 +217,10 @@ pub fn Node.send(edit self, channel: Channel, take message: Message) fails Chann
 // Removes the newest message that's still queued on the channel, which then counts as never sent.
 // Returns none if there isn't one, or if a snapshot or a restore depends on its being delivered.
 pub fn Node.take_back(edit self, channel: Channel) -> Message? fails ChannelError {
-  viable = @newest_viable()
+  earliest = Position { messages: @reinjected.get(channel) else 0, markers: @newest_viable() }
   edit count = @sent.get(channel) else fail :unknown_channel(channel)
-  at = try @packets.find_last_where(
-    packet => packet.channel == channel and packet.body is :message(_)
-  )
-  position = @packets[at].position
-  if position.markers < viable or position.messages < (@reinjected.get(channel) else 0) {
-    return none
-  }
-
+  message = try @outbox.take_back(channel, earliest)
   count -= 1
-  for edit later in @packets[at + 1..] {
-    if later.channel == channel { later.position.messages = count }
-  }
-
-  :message(message) = @packets.remove(at).body else panic("it was found as a message")
   message
 }
 
@@ -272,7 +263,7 @@ pub fn Node.receive<State: Owned, Message: Owned + Copy, E>(
         and @has_queued_one_marker_each(before)
         and @has_queued_markers_since(before)
     } else {
-      @marked == before.marked and identical(@packets, before.packets)
+      @marked == before.marked and identical(@packets(), before.packets())
     }
   }
 
@@ -353,9 +344,9 @@ pub fn Node.start_snapshot(edit self, take state: State) -> ignorable SnapshotNu
   claim @is_reported_by(@pieces[old @pieces.size])
 
   while @marked < @abandoned {
-    invariant identical(self, Node { ..old self, marked: @marked, packets: @packets })
+    invariant identical(self, Node { ..old self, marked: @marked, outbox: @outbox })
     invariant @has_queued_markers_since(old self)
-    invariant @marked > old @marked or identical(@packets, old @packets)
+    invariant @marked > old @marked or identical(@packets(), old @packets())
     decreases @abandoned - @marked
 
     spec before = self
@@ -364,7 +355,7 @@ pub fn Node.start_snapshot(edit self, take state: State) -> ignorable SnapshotNu
   }
 
   spec skipped = self
-  @packets.append(@next_markers())
+  @outbox.append(@next_markers())
   @marked += 1
 
   var received = Map<Channel, Size>()
@@ -429,9 +420,10 @@ pub fn Node.copies_held(self) -> Size {
 // Removes the packets that are waiting to go out. Carry each to the process packet.channel.to, and
 // keep those of each channel in this order.
 pub fn Node.take_packets(edit self) -> List<Packet<Message>> {
-  claim identical(result, old @packets) and identical(self, Node { ..old self, packets: [] })
+  claim identical(result, old @packets()) and @packets().is_empty()
+  claim identical(self, Node { ..old self, outbox: @outbox })
 
-  replace(edit @packets, [])
+  @outbox.take_all()
 }
 
 // Removes the pieces that are waiting to go to the collector.
@@ -450,10 +442,10 @@ fn Node.newest_viable(self) -> Size {
 // Sends the next snapshot's markers without recording it.
 fn Node.skip_snapshot(edit self) {
   proved require @marked < @abandoned
-  claim identical(self, Node { ..old self, marked: @marked, packets: @packets })
+  claim identical(self, Node { ..old self, marked: @marked, outbox: @outbox })
   claim @marked == old @marked + 1 and @has_queued_one_marker_each(old self)
 
-  @packets.append(@next_markers())
+  @outbox.append(@next_markers())
   @marked += 1
 }
 
@@ -474,11 +466,13 @@ fn check_turn(channel: Channel, position: Position, expected: Position) fails Ch
 
 // The claims above are written in these terms.
 
+internal spec fn Node.packets(self) -> [Packet<Message>] { @outbox.packets() }
+
 internal spec fn Node.is_new(self, topology: Topology, name: Str, run: Run) -> Bool {
   @name == name
     and @run == run
     and @restored_from is none
-    and @packets.is_empty()
+    and @packets().is_empty()
     and (every _, count in @sent { count == 0 })
     and @has_only_sent(topology)
 }
@@ -504,7 +498,7 @@ spec fn Node.has_only_sent(self, topology: Topology) -> Bool {
 
 // Whether, besides that, each of its packets is a message that was in flight, at its own position.
 spec fn Node.has_only_reinjected(self, snapshot: Snapshot<State, Message>) -> Bool {
-  @has_only_sent(snapshot.topology) and every packet in @packets {
+  @has_only_sent(snapshot.topology) and every packet in @packets() {
     packet.run == @run
       and packet.position.markers == 0
       and packet.body is :message(message)
@@ -514,7 +508,7 @@ spec fn Node.has_only_reinjected(self, snapshot: Snapshot<State, Message>) -> Bo
 }
 
 internal spec fn Node.packets_on(self, channel: Channel) -> [Packet<Message>] {
-  @packets.filter(packet => packet.channel == channel)
+  @packets().filter(packet => packet.channel == channel)
 }
 
 // Whether every position that it has given out is still queued, in order.
@@ -527,7 +521,7 @@ spec fn Node.has_queued_from_zero(self) -> Bool {
 
 // The messages for one channel that take_packets would return, in order.
 spec fn Node.queued_on(self, channel: Channel) -> [Message] {
-  @packets.flat_map(packet => if packet.channel == channel and packet.body is :message(message) {
+  @packets().flat_map(packet => if packet.channel == channel and packet.body is :message(message) {
     [message]
   } else {
     []
@@ -536,10 +530,10 @@ spec fn Node.queued_on(self, channel: Channel) -> [Message] {
 
 // Whether the only packets that have been added are one marker for each outgoing channel.
 spec fn Node.has_queued_one_marker_each(self, before: Node<State, Message>) -> Bool {
-  @packets.size == before.packets.size + @sent.size
-    and identical(@packets[..before.packets.size], before.packets)
+  @packets().size == before.packets().size + @sent.size
+    and identical(@packets()[..before.packets().size], before.packets())
     and every at, entry in @sent.entry_list() {
-      packet = @packets[before.packets.size + at]
+      packet = @packets()[before.packets().size + at]
       packet.body is :marker and packet.is_at(@run, entry.key, entry.value, before.marked)
     }
 }
@@ -548,15 +542,15 @@ spec fn Node.has_queued_one_marker_each(self, before: Node<State, Message>) -> B
 // in order.
 internal spec fn Node.has_queued_markers_since(self, before: Node<State, Message>) -> Bool {
   before.marked <= @marked
-    and before.packets.is_prefix_of(@packets)
-    and (every packet in @packets[before.packets.size..] {
+    and before.packets().is_prefix_of(@packets())
+    and (every packet in @packets()[before.packets().size..] {
       packet.body is :marker
         and packet.run == @run
         and @sent.get(packet.channel) == packet.position.messages
         and before.marked <= packet.position.markers < @marked
     })
     and every channel, count in @sent {
-      added = @packets[before.packets.size..].filter(packet => packet.channel == channel)
+      added = @packets()[before.packets().size..].filter(packet => packet.channel == channel)
       added.size == @marked - before.marked and every at, packet in added {
         packet.body is :marker and packet.is_at(@run, channel, count, before.marked + at)
       }
@@ -602,7 +596,7 @@ proof fn one_more_round<State: Owned, Message: Owned + Copy>(
   require node.marked == before.marked + 1
   claim node.has_queued_markers_since(first)
 
-  round = node.packets[before.packets.size..]
+  round = node.packets()[before.packets().size..]
   prove every channel, count in node.sent {
     on_channel = round.filter(packet => packet.channel == channel)
     on_channel.size == 1

@@ -347,7 +347,7 @@ spec fn History.explains_node(self, node: Node<Counts, Int>) -> Bool {
   node.run == @run
     and @explains_sender(node)
     and @explains_receiver(node)
-    and (every packet in node.packets { @explains_packet(packet) })
+    and (every packet in node.packets() { @explains_packet(packet) })
     and every piece in node.pieces { @explains_piece(piece) }
 }
 

@@ -203,6 +203,28 @@ fn ring_spread_and_merged() {
   check("stranded links", stranded, size)
 }
 
+// Deals the numbers from 1 to 1,000,000 out among the channels. It then takes back one
+// channel's after another, so the first one's are spread among all the others'.
+fn batch_taken_back(channel_count: Size) {
+  channels = List.filled_by(channel_count, i => Channel { from: "Ann", to: "Bob", label: "{i}" })
+  var nodes = nodes_of(Topology(["Ann", "Bob"], channels))
+  edit ann = nodes["Ann"]
+  for amount in 1..=1_000_000 { ann.send(channels[(amount - 1) % channel_count], amount) }
+  for at, channel in channels {
+    for round in reverse 0..1_000_000 / channel_count {
+      check("the amount taken back", ann.take_back(channel) else 0, round * channel_count + at + 1)
+    }
+
+    check("the amount after the last", ann.take_back(channel) else 0, 0)
+  }
+
+  check("packets left", ann.take_packets().size, 0)
+  ann.send(channels[0], 7)
+  packets = ann.take_packets()
+  check("packets afterward", packets.size, 1)
+  check("the amount received", nodes["Bob"].receive(packets[0], () => 0) else 0, 7)
+}
+
 fn timed<E>(what: Str, work: fn() fails E) fails E | TooSlow {
   started = Clock.monotonic()
   work()
@@ -220,4 +242,6 @@ fn main() {
   timed("300 processes with 89,700 channels", many_channels)
   timed("300 processes and 1,076,400 messages, reshaped to 150", pairs_merged)
   timed("one process reshaped to 200,000 and back", ring_spread_and_merged)
+  timed("1,000,000 messages taken back", () => batch_taken_back(1))
+  timed("1,000,000 taken back from 1,000 channels", () => batch_taken_back(1000))
 }
