@@ -1,6 +1,6 @@
 // Wraps the channels of one process. It does no input or output, and never waits.
 import ./inlet { Inlet }
-import ./outbox { Outbox }
+import ./outbox { Outbox, is_without, newest_message }
 import ./snapshot { Snapshot }
 import ./topology { Channel, Topology, TopologyError }
 import ./wire {
@@ -70,10 +70,17 @@ pub unique type Node<State: Owned, Message: Owned + Copy> {
   }
   claim every pub method except [take_pieces] { (old @pieces).is_prefix_of(@pieces) }
   claim every pub method { @name == old @name and @run == old @run }
-  claim every pub method except [abandon_through] { @abandoned == old @abandoned }
+  claim every pub method except [abandon_through] {
+    @abandoned == old @abandoned and @abandoned_too_late == old @abandoned_too_late
+  }
   // Every packet says how its sender began, and that never changes.
   claim every packet in @packets() { packet.restored_from == @restored_from }
   claim every pub method { @restored_from == old @restored_from }
+  claim every pub method { identical(@reinjected, old @reinjected) }
+  // The queue is in the order of sending, and each channel's messages in it have no gaps.
+  claim every packet in @packets() { @has_sent(packet) }
+  claim is_in_marker_order(@packets())
+  claim every channel, count in @sent { is_numbered_up_to(@packets(), channel, count) }
 
 pub fn Node.new(topology: Topology, name: Str, run: Run) -> Node<State, Message>
     fails TopologyError {
@@ -120,7 +127,9 @@ pub fn Node.restore(snapshot: Snapshot<State, Message>, name: Str, run: Run) -> 
     every channel, count in result.sent { snapshot.channels.get(channel)?.in_flight.size == count }
   }
 
-  claim if succeeds { result.has_queued_from_zero() }
+  claim if succeeds {
+    result.has_queued_from_zero() and identical(result.reinjected, result.sent)
+  }
 
   if run == snapshot.run { fail RunReused { run } }
 
@@ -217,10 +226,45 @@ pub fn Node.send(edit self, channel: Channel, take message: Message) fails Chann
 // Removes the newest message that's still queued on the channel, which then counts as never sent.
 // Returns none if there isn't one, or if a snapshot or a restore depends on its being delivered.
 pub fn Node.take_back(edit self, channel: Channel) -> Message? fails ChannelError {
+  spec before = old self
+
+  claim fails == not before.sent.has(channel)
+  claim if fails {
+    (fails :unknown_channel(named) and named == channel) and identical(self, before)
+  }
+
+  claim identical(self, Node { ..before, sent: @sent, outbox: @outbox })
+  claim every other: Channel {
+    other == channel or @sent.get(other) == before.sent.get(other)
+  }
+
+  claim if succeeds {
+    if newest_message(before.packets(), channel) is some(at)
+        and not before.must_deliver(before.packets()[at]) {
+      result is some(message)
+        and identical(before.packets()[at].body, :message(message))
+        and is_without(@packets(), before.packets(), at)
+        and @sent.get(channel) == before.packets()[at].position.messages
+        and @sent[channel] == before.sent[channel] - 1
+    } else {
+      result is none and identical(@packets(), before.packets()) and identical(@sent, before.sent)
+    }
+  }
+
   earliest = Position { messages: @reinjected.get(channel) else 0, markers: @newest_viable() }
   edit count = @sent.get(channel) else fail :unknown_channel(channel)
   message = try @outbox.take_back(channel, earliest)
   count -= 1
+  proof if newest_message(before.packets(), channel) is some(at) {
+    prove every other, total in before.sent {
+      is_numbered_up_to(@packets(), other, if other == channel { total - 1 } else { total })
+    } by {
+      no_gap_is_left(@packets(), before.packets(), at, other, total)
+    }
+
+    no_gap_is_left(@packets(), before.packets(), at, channel, before.sent[channel])
+  }
+
   message
 }
 
@@ -385,6 +429,13 @@ pub fn Node.abandon_through(edit self, number: Size) {
     every _, inlet in @inlets { inlet.log.is_empty() }
   }
 
+  // It's too late for just those snapshots whose pieces have all been made.
+  claim @abandoned_too_late == old @abandoned_too_late
+    or (@abandoned_too_late <= number and (old self).has_finished(@abandoned_too_late))
+  claim every older in 1..=number {
+    if (old self).has_finished(older) { older <= @abandoned_too_late }
+  }
+
   // It queues nothing, and each channel keeps its place and its later recordings.
   claim identical(self, Node {
     ..old self,
@@ -472,6 +523,7 @@ internal spec fn Node.is_new(self, topology: Topology, name: Str, run: Run) -> B
   @name == name
     and @run == run
     and @restored_from is none
+    and @reinjected.is_empty()
     and @packets().is_empty()
     and (every _, count in @sent { count == 0 })
     and @has_only_sent(topology)
@@ -509,6 +561,42 @@ spec fn Node.has_only_reinjected(self, snapshot: Snapshot<State, Message>) -> Bo
 
 internal spec fn Node.packets_on(self, channel: Channel) -> [Packet<Message>] {
   @packets().filter(packet => packet.channel == channel)
+}
+
+spec fn Node.has_sent(self, packet: Packet<Message>) -> Bool {
+  packet.run == @run
+    and packet.position.markers <= @marked
+    and @sent.get(packet.channel) is some(count)
+    and (packet.body is :marker or packet.position.messages < count)
+}
+
+spec fn is_in_marker_order<Message>(packets: [Packet<Message>]) -> Bool {
+  opaque
+  every j in 0..packets.size {
+    every i in 0..j { packets[i].position.markers <= packets[j].position.markers }
+  }
+}
+
+// Whether the channel's messages among these are the last of its first `count`, in order.
+spec fn is_numbered_up_to<Message>(
+  packets: [Packet<Message>],
+  channel: Channel,
+  count: Int,
+) -> Bool {
+  opaque
+  messages = packets.filter(packet => packet.is_message_on(channel))
+  every at, packet in messages { packet.position.messages == count - messages.size + at }
+}
+
+// Whether a restore put this message back, or a snapshot that may complete has counted it as sent.
+spec fn Node.must_deliver(self, packet: Packet<Message>) -> Bool {
+  (@reinjected.get(packet.channel) is some(count) and packet.position.messages < count)
+    or packet.position.markers < @newest_viable()
+}
+
+// Whether it has made all of its pieces of a snapshot, and hasn't given that up.
+spec fn Node.has_finished(self, number: Int) -> Bool {
+  @abandoned < number <= @recorded and every _, inlet in @inlets { inlet.next.markers >= number }
 }
 
 // Whether every position that it has given out is still queued, in order.
@@ -613,4 +701,47 @@ proof fn only_one_on<Message>(channel: Channel, packets: [Packet<Message>], at: 
   require 0 <= at < packets.size
   require every i, packet in packets { (packet.channel == channel) == (i == at) }
   claim identical(packets.filter(packet => packet.channel == channel), [packets[at]])
+}
+
+// Taking back one channel's newest message leaves no gap in any channel's numbering.
+proof fn no_gap_is_left<Message>(
+  packets: [Packet<Message>],
+  before: [Packet<Message>],
+  at: Int,
+  channel: Channel,
+  count: Int,
+) {
+  require is_without(packets, before, at) and newest_message(before, before[at].channel) == at
+  require is_numbered_up_to(before, channel, count)
+  claim if before[at].channel == channel {
+    before[at].position.messages == count - 1 and is_numbered_up_to(packets, channel, count - 1)
+  } else {
+    is_numbered_up_to(packets, channel, count)
+  }
+
+  ahead = before[..at].filter(packet => packet.is_message_on(channel))
+  behind = before[at + 1..].filter(packet => packet.is_message_on(channel))
+  same_messages(packets[at..], before[at + 1..], channel)
+  prove identical(packets.filter(packet => packet.is_message_on(channel)), ahead + behind)
+  prove identical(before, before[..at] + [before[at]] + before[at + 1..])
+  prove identical(
+    before.filter(packet => packet.is_message_on(channel)),
+    ahead + if before[at].channel == channel { [before[at]] } else { behind },
+  )
+}
+
+proof fn same_messages<Message>(
+  packets: [Packet<Message>],
+  others: [Packet<Message>],
+  channel: Channel,
+) {
+  require packets.size == others.size and every i, packet in packets {
+    identical(packet, others[i])
+      or not (packet.is_message_on(channel) or others[i].is_message_on(channel))
+  }
+
+  claim identical(
+    packets.filter(packet => packet.is_message_on(channel)),
+    others.filter(packet => packet.is_message_on(channel)),
+  )
 }

@@ -10,6 +10,10 @@ pub type Run = Int
 // A place in a channel, given by how much was sent before it.
 pub data Position { messages: Size = 0, markers: Size = 0 }
 
+internal fn Position.has_reached(self, other: Position) -> Bool {
+  @messages >= other.messages and @markers >= other.markers
+}
+
 pub type Body<Message> = message(Message) | marker
 
 // What travels on a channel. It says where it belongs, so that a transport that loses, repeats or
@@ -58,6 +62,10 @@ Piece<State: Bytes<For>, Message: Bytes<For>> is Bytes { is_saved = true }
 
 internal spec fn ProcessReport.mentions(self, channel: Channel) -> Bool {
   @sent.has(channel) or @received.has(channel)
+}
+
+internal spec fn Packet.is_message_on(self, channel: Channel) -> Bool {
+  @channel == channel and @body is :message(_)
 }
 
 internal spec fn Packet.is_at(
