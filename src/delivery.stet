@@ -2,6 +2,7 @@
 // would hold of nodes that dropped or refused messages, and this one says that they all arrive.
 // Nothing here is part of the package that users import.
 import ./node { Node }
+import ./outbox { is_without, moved_up, newest_message }
 import ./proved { Counts, Origin }
 import ./topology { Channel }
 import ./wire { Packet, Run, SnapshotId }
@@ -11,6 +12,7 @@ pub type End = sender | receiver
 // What one of the channel's two ends can do. Any packet at all may arrive on its other channels.
 pub type Action =
   | send(channel: Channel, message: Int)
+  | take_back(Channel)
   | start
   | give_up(Size)
   | receive_other(Packet<Int>)
@@ -24,6 +26,8 @@ pub data Line {
   run: Run,
   restored_from: SnapshotId?,
   channel: Channel,
+  reinjected: List<Int>,
+  // This leaves out the messages that were taken back.
   sent: List<Int>,
   wire: List<Packet<Int>> = [],
   delivered: Size = 0,
@@ -34,7 +38,8 @@ pub data Line {
 pub fn run_channel(origin: Origin, run: Run, channel: Channel, steps: [Step]) -> Line {
   require origin.topology().channels.has(channel) and origin.allows(run)
 
-  // Nothing is refused, and every message arrives, starting with those that a restore put back.
+  // Nothing is refused, and just the messages that weren't taken back arrive, starting with all
+  // those that a restore put back.
   claim succeeds and result.received == result.sent
   claim succeeds and origin.in_flight(channel).is_prefix_of(result.received)
 
@@ -42,6 +47,7 @@ pub fn run_channel(origin: Origin, run: Run, channel: Channel, steps: [Step]) ->
     run,
     restored_from: origin.snapshot_id(),
     channel,
+    reinjected: origin.in_flight(channel),
     sent: origin.in_flight(channel),
   }
 
@@ -51,7 +57,7 @@ pub fn run_channel(origin: Origin, run: Run, channel: Channel, steps: [Step]) ->
   nodes[channel.to] = origin.node(channel.to, run)
 
   for step in steps {
-    invariant line.channel == channel and origin.in_flight(channel).is_prefix_of(line.sent)
+    invariant line.channel == channel and line.reinjected == origin.in_flight(channel)
     invariant line.explains_nodes(nodes)
 
     match step {
@@ -67,7 +73,7 @@ pub fn run_channel(origin: Origin, run: Run, channel: Channel, steps: [Step]) ->
 
   act(edit nodes[channel.from], :take_packets, edit line)
   while line.delivered < line.wire.size {
-    invariant line.channel == channel and origin.in_flight(channel).is_prefix_of(line.sent)
+    invariant line.channel == channel and line.reinjected == origin.in_flight(channel)
     invariant line.explains_nodes(nodes)
       and turn_after(line.wire, line.wire.size).0 == line.sent.size
     decreases line.wire.size - line.delivered
@@ -84,7 +90,8 @@ fn act(edit node: Node<Counts, Int>, action: Action, edit line: Line) {
   proved require line.is_sound() and line.explains_node(node)
   claim succeeds and line.is_sound() and line.explains_node(node) and node.name == old node.name
   claim identical(line, Line { ..old line, sent: line.sent, wire: line.wire })
-  claim (old line.sent).is_prefix_of(line.sent) and (old line.wire).is_prefix_of(line.wire)
+  claim action is :take_back(_) or (old line.sent).is_prefix_of(line.sent)
+  claim (old line.wire).is_prefix_of(line.wire)
   claim node.name == line.channel.from or identical(line, old line)
   claim if action is :take_packets { node.packets().is_empty() }
 
@@ -96,6 +103,11 @@ fn act(edit node: Node<Counts, Int>, action: Action, edit line: Line) {
       line.sent.push(message)
     } else {
       node.send(channel, message) catch _ {}
+    }
+    :take_back(channel) => if is_sender and channel == line.channel {
+      take_back(edit node, edit line)
+    } else {
+      take_back_other(edit node, channel, line)
     }
     :start => {
       node.start_snapshot(state)
@@ -112,6 +124,44 @@ fn act(edit node: Node<Counts, Int>, action: Action, edit line: Line) {
       }
     }
     :take_pieces => _ = node.take_pieces()
+  }
+}
+
+data WrongMessage {}
+
+fn take_back(edit node: Node<Counts, Int>, edit line: Line) {
+  proved require line.is_sound() and line.explains_node(node) and node.name == line.channel.from
+  claim succeeds and line.is_sound() and line.explains_node(node) and node.name == old node.name
+  claim identical(line, Line { ..old line, sent: line.sent })
+
+  spec before = node
+  spec was = line
+  message = node.take_back(line.channel) else return
+  last_sent = line.sent.pop()
+  proof if newest_message(before.packets(), line.channel) is some(at) {
+    seen_on_own_channel(node.packets(), before.packets(), at, line.channel)
+    rank = only_on(line.channel, before.packets()[..at]).size
+    gap_is_closed(
+      line,
+      was,
+      line.wire + node.packets_on(line.channel),
+      line.wire + before.packets_on(line.channel),
+      line.wire.size + rank,
+    )
+  }
+
+  if last_sent != message { fail WrongMessage {} }
+}
+
+fn take_back_other(edit node: Node<Counts, Int>, channel: Channel, line: Line) {
+  proved require line.explains_node(node)
+  proved require node.name != line.channel.from or channel != line.channel
+  claim line.explains_node(node) and node.name == old node.name
+
+  spec before = node
+  _ = (node.take_back(channel) catch _ { none }) else return
+  proof if channel != line.channel and newest_message(before.packets(), channel) is some(at) {
+    unseen_on_other_channel(node.packets(), before.packets(), at, line.channel)
   }
 }
 
@@ -157,6 +207,7 @@ spec fn Line.explains_packets(self, packets: [Packet<Int>]) -> Bool {
 spec fn Line.is_sound(self) -> Bool {
   @delivered <= @wire.size
     and @explains_packets(@wire)
+    and @reinjected.is_prefix_of(@sent)
     and @received.is_prefix_of(@sent)
     and @received.size == turn_after(@wire, @delivered).0
 }
@@ -164,6 +215,7 @@ spec fn Line.is_sound(self) -> Bool {
 spec fn Line.explains_sender(self, node: Node<Counts, Int>) -> Bool {
   packets = @wire + node.packets_on(@channel)
   node.sent.get(@channel) == @sent.size
+    and (node.reinjected.get(@channel) else 0) == @reinjected.size
     and @explains_packets(packets)
     and turn_after(packets, packets.size) == (@sent.size, node.marked)
 }
@@ -191,7 +243,7 @@ spec fn Line.explains_nodes(self, nodes: Map<Text, Node<Counts, Int>>) -> Bool {
 // New markers follow on from what was queued for the watched channel.
 proof fn markers_follow_on(line: Line, before: Node<Counts, Int>, node: Node<Counts, Int>) {
   require line.explains_sender(before) and before.run == line.run and node.run == line.run
-  require node.restored_from == line.restored_from
+  require node.restored_from == line.restored_from and identical(node.reinjected, before.reinjected)
   require identical(node.sent, before.sent) and node.has_queued_markers_since(before)
   claim line.explains_sender(node)
 
@@ -212,4 +264,78 @@ proof fn more_markers(line: Line, packets: [Packet<Int>], markers: [Packet<Int>]
   claim line.explains_packets(packets + markers)
   claim turn_after(packets + markers, packets.size + markers.size)
     == (turn.0, turn.1 + markers.size)
+}
+
+// Taking a message back leaves each other channel's packets as they were.
+proof fn unseen_on_other_channel(
+  packets: [Packet<Int>],
+  before: [Packet<Int>],
+  at: Int,
+  channel: Channel,
+) {
+  require is_without(packets, before, at) and before[at].channel != channel
+  claim identical(only_on(channel, packets), only_on(channel, before))
+
+  moved_up_on(channel, before[at + 1..], before[at])
+  prove identical(before, before[..at] + [before[at]] + before[at + 1..])
+}
+
+// On its own channel, only markers were behind it.
+proof fn seen_on_own_channel(
+  packets: [Packet<Int>],
+  before: [Packet<Int>],
+  at: Int,
+  channel: Channel,
+) {
+  require is_without(packets, before, at) and newest_message(before, channel) == at
+
+  spec rank = only_on(channel, before[..at]).size
+  claim is_without(only_on(channel, packets), only_on(channel, before), rank)
+  claim identical(only_on(channel, before)[rank], before[at])
+  claim every packet in only_on(channel, before)[rank + 1..] { packet.body is :marker }
+
+  moved_up_on(channel, before[at + 1..], before[at])
+  prove identical(before, before[..at] + [before[at]] + before[at + 1..])
+  prove identical(
+    only_on(channel, before),
+    only_on(channel, before[..at]) + [before[at]] + only_on(channel, before[at + 1..]),
+  )
+}
+
+spec fn only_on(channel: Channel, packets: [Packet<Int>]) -> [Packet<Int>] {
+  packets.filter(packet => packet.channel == channel)
+}
+
+proof fn moved_up_on(channel: Channel, packets: [Packet<Int>], removed: Packet<Int>) {
+  claim identical(
+    only_on(channel, packets.map(later => moved_up(later, removed))),
+    only_on(channel, packets).map(later => moved_up(later, removed)),
+  )
+}
+
+// Without their last message, a channel's packets still follow on from each other.
+proof fn gap_is_closed(
+  line: Line,
+  was: Line,
+  packets: [Packet<Int>],
+  before: [Packet<Int>],
+  at: Int,
+) {
+  require was.explains_packets(before) and is_without(packets, before, at)
+  require before[at].body is :message(_) and before[at].position.messages == was.sent.size - 1
+  require every packet in before[at + 1..] { packet.body is :marker }
+  require identical(line, Line { ..was, sent: line.sent }) and line.sent.is_prefix_of(was.sent)
+  require line.sent.size == was.sent.size - 1
+  claim line.explains_packets(packets)
+  claim turn_after(packets, packets.size) == (line.sent.size, turn_after(before, before.size).1)
+  claim every count in 0..=at { turn_after(before, count).0 <= line.sent.size }
+
+  turns_only_rise(was, before, at)
+}
+
+proof fn turns_only_rise(line: Line, packets: [Packet<Int>], end: Int) {
+  require line.explains_packets(packets) and 0 <= end <= packets.size
+  claim every count in 0..=end { turn_after(packets, count).0 <= turn_after(packets, end).0 }
+
+  if end > 0 { turns_only_rise(line, packets, end - 1) }
 }

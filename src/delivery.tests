@@ -26,3 +26,19 @@ test "the theorem's channel carries messages among markers" {
   expect line.wire.map(packet => packet.body)
     == [:message(10), :marker, :message(20), :marker, :marker, :message(30)]
 }
+
+test "the theorem's channel has messages taken back, even from behind a marker" {
+  line = run_channel(:fresh(Topology.mesh(["a", "b"])), 1, ab, [
+    :act(:sender, :send(ab, 10)),
+    :act(:sender, :send(ab, 20)),
+    :act(:sender, :start),
+    :act(:sender, :take_back(ab)),
+    :act(:sender, :give_up(1)),
+    :act(:sender, :take_back(ab)),
+    :act(:receiver, :take_back(ab)),
+    :act(:sender, :send(ab, 30)),
+  ])
+
+  expect line.received == [10, 30]
+  expect line.wire.map(packet => packet.body) == [:message(10), :marker, :message(30)]
+}

@@ -9,6 +9,7 @@ import ./wire { Packet, Run }
 // What either node can do on its own. Any packet at all may arrive from a third.
 pub type Action =
   | send(channel: Channel, message: Int)
+  | take_back(Channel)
   | start
   | give_up(Size)
   | receive(Packet<Int>)
@@ -72,6 +73,7 @@ fn act(edit node: Node<Counts, Int>, action: Action) {
 
   match action {
     :send(channel, message) => node.send(channel, message) catch _ {}
+    :take_back(channel) => _ = node.take_back(channel) catch _ { none }
     :start => node.start_snapshot(state)
     :give_up(through) => node.abandon_through(through)
     :receive(packet) => _ = node.receive(packet, () => state) catch _ { none }

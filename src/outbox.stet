@@ -157,7 +157,7 @@ pub spec fn is_without<Message>(
     )
 }
 
-spec fn moved_up<Message>(later: Packet<Message>, removed: Packet<Message>) -> Packet<Message> {
+pub spec fn moved_up<Message>(later: Packet<Message>, removed: Packet<Message>) -> Packet<Message> {
   if later.channel != removed.channel { return later }
   Packet { ..later, position: Position { ..later.position, messages: removed.position.messages } }
 }
