@@ -59,6 +59,7 @@ pub unique type Node<State: Owned, Message: Owned + Copy> {
   // Markers go out for each snapshot that's recorded, and otherwise only for those given up.
   claim @recorded <= @marked <= max(@recorded, @abandoned)
   claim every _, inlet in @inlets { inlet.next.markers <= @marked }
+  claim @abandoned_too_late <= min(@recorded, @abandoned)
   // A channel is being recorded for just those snapshots that haven't been given up, and whose
   // markers it hasn't brought. An inlet keeps no copy that its recordings don't need.
   claim every _, inlet in @inlets {
@@ -595,7 +596,7 @@ spec fn Node.must_deliver(self, packet: Packet<Message>) -> Bool {
 }
 
 // Whether it has made all of its pieces of a snapshot, and hasn't given that up.
-spec fn Node.has_finished(self, number: Int) -> Bool {
+internal spec fn Node.has_finished(self, number: Int) -> Bool {
   @abandoned < number <= @recorded and every _, inlet in @inlets { inlet.next.markers >= number }
 }
 

@@ -89,3 +89,28 @@ test "the theorem's system can finish a snapshot after an older one is given up"
 
   expect outcome.verdict is :complete(snapshot) and snapshot.channels[channel].in_flight == [20]
 }
+
+test "the theorem's system can finish a snapshot after messages are taken back" {
+  channel = Channel { from: "a", to: "a" }
+  outcome = run_system(:fresh(Topology(["a"], [channel])), 1, channel, 2, [
+    :send("a", channel, 10),
+    :send("a", channel, 20),
+    :start("a"),
+    :give_up("a", 1),
+    :take_back("a", channel),
+    :start("a"),
+    :send("a", channel, 30),
+    :take_back("a", channel),
+    :take_back("a", channel),
+    :carry("a"),
+    :deliver("a", 0),
+    :deliver("a", 1),
+    :deliver("a", 2),
+    :carry("a"),
+    :collect(1),
+    :collect(2),
+  ])
+
+  expect outcome.history.sent == [10] and outcome.history.received == [10]
+  expect outcome.verdict is :complete(snapshot) and snapshot.channels[channel].in_flight == [10]
+}
