@@ -277,7 +277,6 @@ proof fn unseen_on_other_channel(
   claim identical(only_on(channel, packets), only_on(channel, before))
 
   moved_up_on(channel, before[at + 1..], before[at])
-  prove identical(before, before[..at] + [before[at]] + before[at + 1..])
 }
 
 // On its own channel, only markers were behind it.

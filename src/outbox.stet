@@ -203,24 +203,11 @@ proof fn no_message<Message>(slots: [Packet<Message>?], channel: Channel) {
   claim every packet in filled(slots) { not packet.is_message_on(channel) }
 }
 
-proof fn split_at<Message>(slots: [Packet<Message>?], at: Int) {
-  require 0 <= at < slots.size
-  claim identical(
-    filled(slots),
-    filled(slots[..at])
-      + (if slots[at] is some(packet) { [packet] } else { [] })
-      + filled(slots[at + 1..]),
-  )
-}
-
 proof fn newest_slot<Message>(slots: [Packet<Message>?], channel: Channel, at: Int) {
   require 0 <= at < slots.size and has_message(slots[at], channel)
   require every slot in slots[at + 1..] { not has_message(slot, channel) }
   claim newest_message(filled(slots), channel) == filled(slots[..at]).size
   claim identical(filled(slots).get(filled(slots[..at]).size), slots[at])
-
-  split_at(slots, at)
-  no_message(slots[at + 1..], channel)
 }
 
 proof fn all_moved_up<Message>(
@@ -240,7 +227,5 @@ proof fn slot_emptied<Message>(slots: [Packet<Message>?], before: [Packet<Messag
   require is_emptied(slots, before, at)
   claim is_without(filled(slots), filled(before), filled(before[..at]).size)
 
-  split_at(slots, at)
-  split_at(before, at)
   if before[at] is some(removed) { all_moved_up(slots[at + 1..], before[at + 1..], removed) }
 }
