@@ -181,3 +181,12 @@ test "a message that a restore put back stays, and a newer one can go" {
   ann.send(to_bob, 30)
   expect carry(edit ann, edit bob) == [10, 30]
 }
+
+test "a message that is itself none isn't mistaken for having nothing to take back" {
+  var ann = Node<Int, Text?>.new(pair(), "Ann", 1)
+  ann.send(to_bob, "rent")
+  ann.send(to_bob, none)
+  expect ann.take_back(to_bob) is some(none)
+  expect ann.take_back(to_bob) is some(some("rent"))
+  expect ann.take_back(to_bob) is none
+}
