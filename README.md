@@ -40,7 +40,8 @@ fn main() {
 That prints `ann 100, bob 70` and `30 on bob -> ann`. demo/main.stet is a bank that runs overlapping audits, crashes and is restored. Run it with `stet run demo/main.stet`.
 
 ## Your part
-- **Keep the state in step with the node.** The state that you supply has to reflect every message that you've given to `send` or got from `receive`, and no others. If you queue received messages to handle later, that queue is part of the state.
+- **Keep the state in step with the node.** The state that you supply has to reflect every message that you've given to `send` and not taken back, every one that you've got from `receive`, and no others. If you queue received messages to handle later, that queue is part of the state.
+- **Undo a message's effect on your state yourself, and only when `take_back` gives you the message.** Do it before you next supply the state. If `take_back` gives nothing, undo nothing.
 - **Empty the node after you use it.** Carry what `take_packets` returns to `packet.channel.to`, keeping each channel's order. Carry what `take_pieces` returns to the collector, in any order.
 - **Use a new run number whenever the system starts or is restored,** and give the same one to every node and the collector. That's how leftovers from before a crash are recognized. `snapshot.run + 1` won't do, since a second restore of that snapshot would repeat it.
 - **Restore every process together, from the same snapshot.** Each one resumes from `snapshot.states[name]`, with a node from `Node.restore`.
@@ -56,6 +57,7 @@ The package can't tell if you repeat an earlier run's number. Messages can then 
 | `topology.unreached_from(starters)` | Lists the processes that markers from these ones can't reach. |
 | `Node<State, Message>.new(topology, name, run)` | Wraps one process's channels. Like `Node.restore`, it looks through the whole topology. |
 | `node.send(channel, message)` | Queues a message. |
+| `node.take_back(channel)` | [Removes the channel's newest waiting message](#taking-a-message-back) and returns it, or none if there's none to take back. Like `send`, it fails with `:unknown_channel` if the node can't send on the channel. |
 | `node.receive(packet, local_state)` | Returns the message, or none for a marker. It fails, and changes nothing, if the packet is early, repeated, from another run or from a node that didn't begin alike. |
 | `node.start_snapshot(state)` | Starts the first snapshot that the node has neither recorded nor given up, and returns its number. Processes that start the same number at once share one snapshot. |
 | `node.abandon_through(number)` | [Gives up](#giving-snapshots-up) that snapshot and the older ones, whether or not the node has recorded them. With 0, or a number that's already given up, it does nothing. |
@@ -75,6 +77,21 @@ Packets, pieces and snapshots can be written as JSON or bytes if your state and 
 A packet that was written before packets said how their sender began counts as a new node's, so a restored node refuses it. A build from before then can't read today's packets as bytes, and doesn't check them as JSON, so upgrade all of a system's processes together.
 
 Snapshots and packets that were written before there were revisions still read, and have none. A build from before then can't read today's snapshots or packets as bytes, and ignores their revisions as JSON.
+
+## Taking a message back
+```stet
+import local/snapshots { Channel, Node }
+
+fn cancel_last_payment(edit node: Node<Int, Int>, channel: Channel, edit balance: Int) {
+  if node.take_back(channel) is some(amount) { balance += amount }
+}
+```
+The message counts as never sent. It leaves no gap, the receiver isn't told, and asking again gives the one before it. You get nothing, and nothing changes, once it's too late:
+- **The message has left,** by `take_packets`.
+- **A snapshot has counted it as sent.** The node has recorded your state since the send, by `start_snapshot` or at a marker, so that snapshot needs the message. Giving the snapshot up at this node frees the message, unless the node had already made all of its pieces, since the snapshot can then still complete.
+- **A restore put it back.** It had left before the snapshot completed, and a restore delivers all that was in flight.
+
+Other channels' packets don't slow it down, except that each waiting packet is indexed once. Each call does visit the markers that are queued on its channel behind the last message. A message that's taken back keeps its packet's room in the queue until the next `take_packets`.
 
 ## Reshaping
 To resume with other processes or channels, reshape a snapshot. The result is saved, read, restored and reshaped like any other.
@@ -125,14 +142,15 @@ The node lets go of the copies that only those snapshots needed, and makes no mo
 The call is quick however large the number, but **the next `start_snapshot` may cost as much as starting every number that it skips.** It sends each one's markers, and nodes that weren't told record each one. So give up through a number that has been used, and not through a billion to mean "all".
 
 ## What's proved
-**Of a whole system of real nodes and a collector** (src/proved.stet). These hold for any topology, run and overlap of snapshots, whether the nodes are all new or all restored from one snapshot, and whatever any node or the collector gives up, at any time. The network may lose, repeat or reorder packets and pieces, and mix in any from runs with other numbers.
+**Of a whole system of real nodes and a collector** (src/proved.stet). These hold for any topology, run and overlap of snapshots, whether the nodes are all new or all restored from one snapshot, and whatever any node takes back, or any node or the collector gives up, at any time. A message that's taken back counts as never sent. The network may lose, repeat or reorder packets and pieces, and mix in any from runs with other numbers.
 - No snapshot shows a message received without showing it sent.
 - Every message that was sent but not yet received at the cut appears exactly once, in channel order.
 - A snapshot's `sent` and `received` counts are those that the channel's two ends had at the cut.
 - The nodes' pieces are never a `Mismatch`.
 - A channel's messages are delivered in the order that they were sent, with none skipped or repeated. After a restore, those that were in flight come first.
+- A message that `take_back` returned is never delivered.
 
-**Of a channel whose transport keeps order and loses nothing** (src/delivery.stet). No send or packet is refused, and every message arrives, including those that a restore put back. That holds for two ends that are both new or both restored from one snapshot, whatever snapshots are under way or given up, and however late the nodes are emptied.
+**Of a channel whose transport keeps order and loses nothing** (src/delivery.stet). No send or packet is refused, and just the messages that weren't taken back arrive, once each and in order, including all those that a restore put back. That holds for two ends that are both new or both restored from one snapshot, whatever snapshots are under way or given up, and however late the nodes are emptied.
 
 **Of two nodes that didn't begin alike** (src/mixing.stet). Neither accepts any message or marker of the other's, whatever else they do. That includes two revisions of a snapshot, and a revision and its original.
 
@@ -146,7 +164,8 @@ That a message's place is the one that the router chose, or the usual one, is on
 
 **Of each call:**
 - No snapshot holds up a message. A send on the node's own channel always succeeds, and a message whose turn it is, from a node that began alike, comes straight out of `receive`.
-- A packet or a piece that's queued stays queued, in its place, until you take it.
+- A packet or a piece that's queued stays queued, in its place, until you take it or take its message back.
+- `take_back` returns the channel's newest waiting message, or else changes nothing. It removes just that packet and adds none. The other packets keep their order, and only the markers behind it on its channel are renumbered. It fails on just the channels that `send` does. That it gives nothing only when it's too late is tested.
 - A snapshot's first marker, or starting one, queues a marker on each outgoing channel and the process's piece. Every marker that arrives queues its channel's piece. If the node has given the snapshot up, its first marker is still passed on, but no piece is queued, and a marker in its turn is accepted even if `local_state` would fail.
 - `start_snapshot` takes the number after the last that the node has recorded or given up. It first queues any markers of the skipped numbers that haven't gone out, in order.
 - A node's `abandon_through` queues nothing, and changes nothing if the number is 0 or already given up.
@@ -166,8 +185,9 @@ That a message's place is the one that the router chose, or the usual one, is on
 
 ## What's only tested, or checked as it runs
 - Tested on random systems of one to seven processes, against each process's full history, with nodes that are emptied at once or late: that markers spread until a snapshot completes, that it does so unless a node gave it up before making its pieces, that it has the states that were supplied for it, that it lists things in the topology's order, and `unreached_from`.
+- Tested on the same systems: that `take_back` gives the message unless it has left, was put back by a restore, or is in a state that was supplied for a snapshot which the node hasn't given up unfinished.
 - Tested on 3,000 random reshapings, against a slow version: where each message goes, the order of a new channel's messages, what the router and the state maker are asked and in what order, and which refusal is given, if any.
 - Tested on random values: that JSON and bytes read back as they were written, or upgraded if a type has a new version.
 - Tested by examples: which reason a refusal gives, that `local_state` is only called when a snapshot needs it, and that packets, pieces and snapshots from before packets said how their sender began, or from before revisions, still read.
 - Checked whenever a snapshot is read from JSON or bytes: it has every process and channel of its topology, and each channel's counts add up.
-- test/large.stet runs a million messages in flight, 100,000 overlapping snapshots, a backlog of 100,000 that are closed one at a time, a node that gives up 100,000 snapshots and a million copies one snapshot at a time, a start that skips 100,000 numbers, 300 fully connected processes, a reshaping of those and a million messages to 150, and a reshaping of one process to 200,000 and back. Each takes about a second or less.
+- test/large.stet runs a million messages in flight, 100,000 overlapping snapshots, a backlog of 100,000 that are closed one at a time, a node that gives up 100,000 snapshots and a million copies one snapshot at a time, a start that skips 100,000 numbers, 300 fully connected processes, a reshaping of those and a million messages to 150, a reshaping of one process to 200,000 and back, and a million messages that are taken back one at a time, from one channel and from 1,000. Each takes about a second or less.
