@@ -142,7 +142,9 @@ The node lets go of the copies that only those snapshots needed, and makes no mo
 The call is quick however large the number, but **the next `start_snapshot` may cost as much as starting every number that it skips.** It sends each one's markers, and nodes that weren't told record each one. So give up through a number that has been used, and not through a billion to mean "all".
 
 ## What's proved
-**Of a whole system of real nodes and a collector** (src/proved.stet). These hold for any topology, run and overlap of snapshots, whether the nodes are all new or all restored from one snapshot, and whatever any node takes back, or any node or the collector gives up, at any time. A message that's taken back counts as never sent. The network may lose, repeat or reorder packets and pieces, and mix in any from runs with other numbers.
+A snapshot's *cut* is the point at which each process recorded its state for it. A message that's taken back counts as never sent.
+
+**Of a whole system** (src/proved.stet), whose nodes are all new or all restored from one snapshot. It may have any topology, and snapshots may overlap. Messages may be taken back, and snapshots given up, at any time. The network may lose, repeat or reorder packets and pieces, and mix in those of other runs.
 - No snapshot shows a message received without showing it sent.
 - Every message that was sent but not yet received at the cut appears exactly once, in channel order.
 - A snapshot's `sent` and `received` counts are those that the channel's two ends had at the cut.
@@ -150,9 +152,11 @@ The call is quick however large the number, but **the next `start_snapshot` may 
 - A channel's messages are delivered in the order that they were sent, with none skipped or repeated. After a restore, those that were in flight come first.
 - A message that `take_back` returned is never delivered.
 
+That a snapshot does complete is only tested. The proof also has each node's packets and pieces taken together, so taking one kind while the other waits in the node is only tested.
+
 **Of a channel whose transport keeps order and loses nothing** (src/delivery.stet). No send or packet is refused, and just the messages that weren't taken back arrive, once each and in order, including all those that a restore put back. That holds for two ends that are both new or both restored from one snapshot, whatever snapshots are under way or given up, and however late the nodes are emptied.
 
-**Of two nodes that didn't begin alike** (src/mixing.stet). Neither accepts any message or marker of the other's, whatever else they do. That includes two revisions of a snapshot, and a revision and its original.
+**Of two nodes that didn't begin alike** (src/mixing.stet). Neither accepts any message or marker of the other's, whatever else they do. That includes nodes restored from different revisions of a snapshot, or from a revision and its original. Only packets are checked, so the collector won't notice a mixed restore of processes that no channels connect.
 
 **Of a reshaping that succeeds** (src/reshape.stet), whatever the router answers:
 - Each message in flight is on exactly one new channel or handed to exactly one process, and there are no others.
@@ -163,25 +167,27 @@ The call is quick however large the number, but **the next `start_snapshot` may 
 That a message's place is the one that the router chose, or the usual one, is only tested, and so is that a valid reshaping isn't refused.
 
 **Of each call:**
-- No snapshot holds up a message. A send on the node's own channel always succeeds, and a message whose turn it is, from a node that began alike, comes straight out of `receive`.
+- No snapshot holds up a message. A send on the node's own channel always succeeds, and a channel's next message comes straight out of `receive` if its two ends began alike.
 - A packet or a piece that's queued stays queued, in its place, until you take it or take its message back.
-- `take_back` returns the channel's newest waiting message, or else changes nothing. It removes just that packet and adds none. The other packets keep their order, and only the markers behind it on its channel are renumbered. It fails on just the channels that `send` does. That it gives nothing only when it's too late is tested.
-- A snapshot's first marker, or starting one, queues a marker on each outgoing channel and the process's piece. Every marker that arrives queues its channel's piece. If the node has given the snapshot up, its first marker is still passed on, but no piece is queued, and a marker in its turn is accepted even if `local_state` would fail.
+- `take_back` either returns the channel's newest waiting message and removes its packet, or changes nothing. It adds no packet, and the others keep their order. Markers behind it on its channel stop counting it. It refuses the same channels as `send`. That you do get the message, unless it's [too late](#taking-a-message-back), is only tested.
+- When a node starts a snapshot or gets its first marker, it queues the process's piece, and a marker on each outgoing channel. Every marker that arrives queues its channel's piece.
+- A node that has given a snapshot up still passes its first marker on, but queues no piece of it. It accepts that snapshot's markers even if `local_state` would fail.
 - `start_snapshot` takes the number after the last that the node has recorded or given up. It first queues any markers of the skipped numbers that haven't gone out, in order.
 - A node's `abandon_through` queues nothing, and changes nothing if the number is 0 or already given up.
 - On each channel, a node keeps just the messages since the oldest cut of a snapshot that it hasn't given up and whose marker hasn't arrived. `copies_held` counts those.
 - A packet or a piece from another run is refused. Nothing changes when one is refused, or when `local_state` fails.
 - The collector gives out a snapshot only when every process and channel has reported for it, and it holds just the states, counts and messages that they reported. Until then, `progress` lists exactly those that haven't, and `incomplete` lists the snapshot once it has a piece.
-- The last piece gives out the snapshot unless the pieces disagree about a channel, and then `add` fails with a `Mismatch` that names one. They disagree if a process reports a channel that the collector's topology lacks, if one of a channel's ends doesn't report it, or if its counts don't add up.
+- The last piece gives out the snapshot unless the pieces disagree about a channel, and then `add` drops the snapshot and fails with a `Mismatch` that names the channel. They disagree if a process reports a channel that the collector's topology lacks, if one of a channel's ends doesn't report it, or if its counts don't add up.
 - A collector's `abandon_through` closes just that snapshot and the older ones, which are then never given out. `progress(0)` is closed.
 - `to_reinject` lists exactly each channel's messages in flight, in order. A restored node has exactly those of its outgoing channels queued, and later sends go behind them.
 - `Topology.new` accepts every valid topology, which then has just the processes and channels that it was given. `Topology.mesh` accepts any one or more distinct names, and makes a channel from each to every other.
 
 **Where the proofs stop:**
-- The first two theorems take it that you do [your part](#your-part), that the nodes and the collector have one topology, and that nothing alters or forges a packet or a piece of the current run. The third is about packets as their sender made them.
+- The proofs about a whole system and about a channel assume that you do [your part](#your-part), and that the nodes and the collector have one topology.
+- Those two, and the one about nodes that didn't begin alike, assume that nothing alters or forges a packet or a piece of the current run. Writing and reading them is only tested.
 - The package is generic, and the proofs are checked for Int messages, with states that are an Int or a pair of counts.
-- The first three claims about a reshaping are for a state maker that edits nothing and uses no ports. With any other, sharing out the states and messages is still proved, and making the snapshot from those shares is only tested.
-- The claims are about calls that return, so they don't rule out a panic, as when memory runs out or a count passes 2^56.
+- If a reshaping's state maker edits anything or uses a port, it's still proved that the states and messages are shared out as above. That the new snapshot is made from those shares is then only tested.
+- The proofs are about calls that return, so they don't rule out a panic, as when memory runs out or a count passes 2^56.
 
 ## What's only tested, or checked as it runs
 - Tested on random systems of one to seven processes, against each process's full history, with nodes that are emptied at once or late: that markers spread until a snapshot completes, that it does so unless a node gave it up before making its pieces, that it has the states that were supplied for it, that it lists things in the topology's order, and `unreached_from`.
