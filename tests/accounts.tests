@@ -1,0 +1,50 @@
+// Helpers for other tests. Ann and Bob have $200 between them. A state is a balance, and a message
+// is an amount.
+import snapshots { Channel, Collector, Node, Snapshot, Topology }
+
+pub const to_ann = Channel { from: "bob", to: "ann" }
+pub const to_bob = Channel { from: "ann", to: "bob" }
+
+pub fn bank() -> Topology { Topology.mesh(["ann", "bob"]) }
+
+pub fn not_asked() -> Int { panic("the state was asked for when no snapshot needed it") }
+
+pub type Account { pub balance: Int, pub node: Node<Int, Int> }
+
+pub fn Account.open(name: Str, run: Int) -> Account {
+  Account { balance: 100, node: Node.new(bank(), name, run) }
+}
+
+pub fn Account.restore(snapshot: Snapshot<Int, Int>, name: Str, run: Int) -> Account {
+  Account { balance: snapshot.states[name], node: Node.restore(snapshot, name, run) }
+}
+
+pub fn Account.pay(edit self, channel: Channel, amount: Int) {
+  @node.send(channel, amount)
+  @balance -= amount
+}
+
+pub fn Account.hear_from(edit self, edit other: Account) {
+  for packet in other.node.take_packets() {
+    if @node.receive(packet, () => @balance) is some(amount) { @balance += amount }
+  }
+}
+
+pub fn audit(edit starter: Account, edit other: Account) -> Snapshot<Int, Int> {
+  starter.node.start_snapshot(starter.balance)
+  other.hear_from(edit starter)
+  starter.hear_from(edit other)
+  var collector = Collector<Int, Int>.new(bank(), starter.node.run)
+  (starter.node.take_pieces() + other.node.take_pieces()).filter_map(
+    piece => collector.add(piece)
+  )[0]
+}
+
+// Number 1 of run 1, in which $10 is on its way from Ann to Bob.
+pub fn snapshot_of_200() -> Snapshot<Int, Int> {
+  var ann = Account.open("ann", run: 1), bob = Account.open("bob", run: 1)
+  ann.pay(to_bob, 10)
+  snapshot = audit(edit bob, edit ann)
+  expect snapshot.states.values() == [90, 100] and snapshot.to_reinject() == [(to_bob, 10)]
+  snapshot
+}
