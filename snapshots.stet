@@ -37,6 +37,7 @@ pub type PieceError = collector.PieceError
 pub type Snapshot<State: Owned, Message: Owned> = snapshot.Snapshot<State, Message>
 pub type Traffic<Message> = snapshot.Traffic<Message>
 pub type Mismatch = snapshot.Mismatch
+pub type SaveError = snapshot.SaveError
 
 pub type Route = snapshot.Route
 pub type Inherited<State> = snapshot.Inherited<State>

@@ -1,10 +1,11 @@
 // A complete, consistent picture of a system, and how one is put together from its reports.
-import bytes { Bytes }
+import bytes { Anywhere, Bytes }
 import json { Json }
+import ./envelope
 import ./topology { Channel, Topology }
 import ./wire { ProcessReport, Revision, Run, SnapshotNumber }
 
-part reshape
+part checked, reshape
 
 // A channel at the cut. The counts are of messages since the run began.
 pub data Traffic<Message> { sent: Size, received: Size, in_flight: List<Message> }

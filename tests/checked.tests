@@ -1,10 +1,9 @@
-// Saves snapshots as bytes, damages them, and reads them back.
-import bytes
+// Saves snapshots in the checked way, damages them, and reads them back.
 import snapshots { Snapshot }
 import ./accounts { snapshot_of_200 }
 
 test "a save with any one bit flipped is refused" {
-  var saved = bytes.encode(snapshot_of_200())
+  var saved = snapshot_of_200().to_checked_bytes()
   saved[each(0..saved.size)] ^= u8(1) << each(0..8)
-  expect bytes.try_decode<Snapshot<Int, Int>>(saved) is none
+  expect Snapshot<Int, Int>.from_checked_bytes(saved) fails :damaged
 }
