@@ -20,6 +20,7 @@
 13. Messages from one old channel that a reshaping sends to the same place keep their order.
 14. A message that I've taken back is never delivered. It counts as never sent.
 15. Every other message is still delivered exactly once, in its channel's order.
+16. A checked save reads back as I saved it. With a bit flipped, cut short or with bytes added, it's refused.
 
 ## Other rules that a user would notice
 - Snapshots are numbered 1, 2, 3 across the whole system. So the one that `start_snapshot` names may have begun elsewhere before the call, and another node or the collector may have given it up.

@@ -69,8 +69,28 @@ The package can't tell if you repeat an earlier run's number. Messages can then 
 | `snapshot.states`, `snapshot.channels` | Give each process's state, and each channel's counts and messages in flight. |
 | `snapshot.to_reinject()` | Lists the messages in flight, for restoring by your own means. |
 | `snapshot.reshape(topology, revision, heirs, router, make_state)` | [Makes a snapshot of another topology](#reshaping), and leaves this one as it was. `heirs` and `router` can be left out. |
+| `snapshot.to_checked_bytes()`, `Snapshot<State, Message>.from_checked_bytes(saved)` | [Save a snapshot as bytes](#saving-a-snapshot), and read it back unless it's damaged. |
 | `snapshot.revision` | Gives a reshaped snapshot's revision. A collected one has none. |
 | `Node.restore(snapshot, name, run)` | Makes a node with those messages already queued on its outgoing channels. |
+
+## Saving a snapshot
+```stet
+import io
+import local/snapshots { Snapshot }
+
+fn save(audit: Snapshot<Int, Int>) { io.save("audit.snapshot", audit.to_checked_bytes()) }
+
+fn load() -> Snapshot<Int, Int> { Snapshot<Int, Int>.from_checked_bytes(io.read("audit.snapshot")) }
+```
+A checked save is the snapshot's plain bytes, behind 16 that give the save's size and a CRC-64. So your state and message types have to be `Bytes`, and they're written, read and upgraded as their lines say. Saving fails with `TooDeep` if a type that contains itself nests too deeply to be read back. Reading fails with a `SaveError`:
+
+| Reason | What's wrong |
+|-|-|
+| `:damaged` | A bit is flipped, the save is cut short or has bytes added, or it isn't a checked save. Other accidents are almost always caught too, but forgery isn't. |
+| `:wrong_type` | The save is sound, but doesn't fit your state or message type. It doesn't name its types, so any that fit will read it. |
+
+### Plain JSON and bytes
+**The plain forms can miss damage.** With one bit flipped, what `json.encode` or `bytes.encode` wrote may read back with another state or message, and no error. The checked reader refuses both, so read an old save in the plain way, and save it again in the checked way.
 
 Packets, pieces and snapshots can be written as JSON or bytes if your state and message types can. They carry those types' versions, so a later build upgrades what an earlier one wrote (`stet doc HOW.migrate`). If you save one inside a type of your own, that type needs `is_saved = true`.
 
@@ -158,6 +178,8 @@ That a snapshot does complete is only tested. The proof also has each node's pac
 
 **Of two nodes that didn't begin alike** (src/mixing.stet). Neither accepts any message or marker of the other's, whatever else they do. That includes nodes restored from different revisions of a snapshot, or from a revision and its original. Only packets are checked, so the collector won't notice a mixed restore of processes that no channels connect.
 
+**Of a checked save** (src/saving.stet). If its bytes are intact, it reads back as it was saved. With any one bit or byte changed, cut short, or with bytes added at its end, it's refused as damaged. That saving succeeds is only tested, and so are other kinds of damage, upgrades and `:wrong_type`.
+
 **Of a reshaping that succeeds** (src/reshape.stet), whatever the router answers:
 - Each message in flight is on exactly one new channel or handed to exactly one process, and there are no others.
 - Messages from one old channel that go to the same place keep their order.
@@ -196,4 +218,4 @@ That a message's place is the one that the router chose, or the usual one, is on
 - Tested on random values: that JSON and bytes read back as they were written, or upgraded if a type has a new version.
 - Tested by examples: which reason a refusal gives, that `local_state` is only called when a snapshot needs it, and that packets, pieces and snapshots from before packets said how their sender began, or from before revisions, still read.
 - Checked whenever a snapshot is read from JSON or bytes: it has every process and channel of its topology, and each channel's counts add up.
-- test/large.stet runs a million messages in flight, 100,000 overlapping snapshots, a backlog of 100,000 that are closed one at a time, a node that gives up 100,000 snapshots and a million copies one snapshot at a time, a start that skips 100,000 numbers, 300 fully connected processes, a reshaping of those and a million messages to 150, a reshaping of one process to 200,000 and back, and a million messages that are taken back one at a time, from one channel and from 1,000. Each takes about a second or less.
+- test/large.stet runs a million messages in flight, 100,000 overlapping snapshots, a backlog of 100,000 that are closed one at a time, a node that gives up 100,000 snapshots and a million copies one snapshot at a time, a start that skips 100,000 numbers, 300 fully connected processes, a reshaping of those and a million messages to 150, a reshaping of one process to 200,000 and back, a million messages that are taken back one at a time, from one channel and from 1,000, and a checked save of a million messages. Each takes about a second or less.

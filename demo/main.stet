@@ -1,6 +1,5 @@
 // Three branches of a bank wire money to each other over a slow network. Audits run while they
 // work, and always find all of it. Then the bank crashes, and resumes from its last audit.
-import json
 import random
 import snapshots { Channel, Collector, Node, Packet, Snapshot, Topology }
 
@@ -103,8 +102,8 @@ fn main() {
   print_missing(bank.collector)
   bank.work(60, edit rng)
 
-  saved = json.encode(bank.last_audit else panic("the audits had time to finish"))
-  audit = json.decode<Audit>(saved)
+  saved = (bank.last_audit else panic("the audits had time to finish")).to_checked_bytes()
+  audit = Audit.from_checked_bytes(saved)
   Console.print("the bank crashes, and goes back to audit {audit.number}")
   for (channel, amount) in audit.to_reinject() { Console.print("  ${amount} is back on {channel}") }
 

@@ -1,6 +1,7 @@
 // A fourth theorem, about a checked save and what may happen to it before it's read. Nothing here
 // is part of the package that users import.
 import bytes
+import ./envelope
 import ./snapshot { SaveError, Snapshot }
 
 // A byte can be set to any value, which covers a flip of any one bit.
@@ -17,7 +18,10 @@ pub fn save_and_read(snapshot: Snapshot<Int, Int>, accident: Accident) -> Outcom
   var found = copy saved
   match accident {
     :nothing => {}
-    :set_byte(at, byte) => if at < found.size { found[at] = byte }
+    :set_byte(at, byte) => if at < found.size {
+      found[at] = byte
+      proof envelope.change_shows(saved, at, byte)
+    }
     :cut_to(size) => found.truncate(size)
     :add(more) => found.extend(more)
   }

@@ -8,6 +8,8 @@ const time_limit = 20s
 
 data WrongCount { what: Text, found: Int, wanted: Int }
 data TooSlow { what: Text }
+data Misread {}
+data DamageMissed {}
 
 fn check(what: Str, found: Int, wanted: Int) {
   if found != wanted { fail WrongCount { what, found, wanted } }
@@ -225,6 +227,17 @@ fn batch_taken_back(channel_count: Size) {
   check("the amount received", nodes["Bob"].receive(packets[0], () => 0) else 0, 7)
 }
 
+fn large_save() {
+  topology = Topology(["Ann", "Bob"], [Channel { from: "Ann", to: "Bob" }])
+  snapshot = busy_snapshot(topology, List.filled_by(1_000_000, i => i + 1))
+  var saved = snapshot.to_checked_bytes()
+  if Snapshot<Int, Int>.from_checked_bytes(saved) != snapshot { fail Misread {} }
+
+  saved[saved.size / 2] ^= 1
+  _ = Snapshot<Int, Int>.from_checked_bytes(saved) catch :damaged { return }
+  fail DamageMissed {}
+}
+
 fn timed<E>(what: Str, work: fn() fails E) fails E | TooSlow {
   started = Clock.monotonic()
   work()
@@ -244,4 +257,5 @@ fn main() {
   timed("one process reshaped to 200,000 and back", ring_spread_and_merged)
   timed("1,000,000 messages taken back", () => batch_taken_back(1))
   timed("1,000,000 taken back from 1,000 channels", () => batch_taken_back(1000))
+  timed("a checked save of 1,000,000 messages", large_save)
 }

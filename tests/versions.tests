@@ -59,6 +59,8 @@ fn expect_output_read_as<T: Json + Bytes<bytes.Anywhere> + Owned + Copy>(
   for at, packet in written.packets { expect_read_as(packet, wanted.packets[at]) }
   for at, piece in written.pieces { expect_read_as(piece, wanted.pieces[at]) }
   expect_read_as(written.snapshot, wanted.snapshot)
+  saved = written.snapshot.to_checked_bytes()
+  expect Snapshot<Cents, Cents>.from_checked_bytes(saved) == wanted.snapshot
 }
 
 fn in_cents(dollars: Dollars) -> Cents { Cents { amount: Int(dollars.amount) * 100 } }
@@ -79,4 +81,14 @@ test "whatever was written after an upgrade isn't upgraded again" (
 ) {
   output = output_of(in_cents(state), in_flight.map(in_cents))
   expect_output_read_as(output, output)
+}
+
+test "a checked save in dollars is read in cents, and stays so when it's saved and read again" {
+  var saved = output_of(Dollars { amount: 7 }, [Dollars { amount: 3 }]).snapshot.to_checked_bytes()
+  for _ in 0..2 {
+    snapshot = Snapshot<Cents, Cents>.from_checked_bytes(saved)
+    expect snapshot.states["a"] == Cents { amount: 700 }
+    expect snapshot.to_reinject() == [(own, Cents { amount: 300 })]
+    saved = snapshot.to_checked_bytes()
+  }
 }
