@@ -1,7 +1,7 @@
 // Restores Ann and Bob from snapshots that may not be the same.
 import json
-import snapshots { ChannelError, Snapshot }
-import ./accounts { Account, audit, not_asked, to_ann, to_bob }
+import snapshots { ChannelError, Collector, Piece, Snapshot, Topology }
+import ./accounts { Account, audit, not_asked, snapshot_of_200, to_ann, to_bob }
 
 // In the first, $30 is on its way from Bob to Ann. In the second, it has arrived.
 fn two_snapshots(run: Int = 1) -> (Snapshot<Int, Int>, Snapshot<Int, Int>) {
@@ -79,3 +79,27 @@ test "a snapshot that differs only in its revision is another snapshot" {
 
 expect "{ChannelError.mixed_restore(to_ann)}"
   == "the two ends of bob -> ann didn't resume from the same snapshot"
+
+fn apart() -> Topology { Topology(["ann", "bob"], []) }
+
+// Reshapes the snapshot of 200 to have no channels, with the $10 handed to one of the two.
+fn handed_to(name: Str, revision: Int) -> Snapshot<Int, Int> {
+  snapshot_of_200().reshape(
+    apart(),
+    revision,
+    router: (_, _) => :process(name),
+    make_state: (_, inherited, handed) => inherited[0].state + handed.sum(item => item.message),
+  )
+}
+
+fn first_piece(snapshot: Snapshot<Int, Int>, name: Str, run: Int = 2) -> Piece<Int, Int> {
+  var account = Account.restore(snapshot, name, run)
+  account.node.start_snapshot(account.balance)
+  account.node.take_pieces()[0]
+}
+
+test "a mixed restore gives no snapshot, though no channel joins its two sides" {
+  var collector = Collector<Int, Int>.new(apart(), 2)
+  expect collector.add(first_piece(handed_to("ann", 1), "ann")) is none
+  expect collector.add(first_piece(handed_to("bob", 2), "bob")) fails _
+}
