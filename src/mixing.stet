@@ -1,10 +1,11 @@
 // A third theorem, about two nodes that may have begun differently. The other two start every node
 // from one origin. Nothing here is part of the package that users import.
+import ./collector { Collector }
 import ./delivery { End }
 import ./node { Node }
 import ./proved { Counts, Origin }
-import ./topology { Channel }
-import ./wire { Packet, Run }
+import ./topology { Channel, Topology }
+import ./wire { Packet, Piece, Run, SnapshotNumber }
 
 // What either node can do on its own. Any packet at all may arrive from a third.
 pub type Action =
@@ -53,6 +54,70 @@ pub fn run_pair(
   }
 
   accepted
+}
+
+pub type Who = first | second
+
+// The collector can be given any piece that has been taken from either node, at any time, and any
+// piece at all from a third.
+pub type Errand =
+  | act(Who, Action)
+  | take_pieces
+  | collect(Who, Size)
+  | collect_other(Piece<Counts, Int>)
+  | abandon(Size)
+
+pub data Member { name: Text, origin: Origin }
+
+// Returns whether the collector accepted pieces of one snapshot from both nodes.
+pub fn run_collection(
+  one: Member,
+  other: Member,
+  topology: Topology,
+  run: Run,
+  number: SnapshotNumber,
+  errands: [Errand],
+) -> Bool {
+  // No snapshot is made from the pieces of two nodes that didn't begin alike.
+  claim if succeeds and result { are_alike(one.origin, other.origin) }
+
+  var first = Reporter { node: one.origin.node(one.name, run) }
+  var second = Reporter { node: other.origin.node(other.name, run) }
+  var collector = Collector<Counts, Int>.new(topology, run)
+  for errand in errands {
+    match errand {
+      :act(:first, action) => act(edit first.node, action)
+      :act(:second, action) => act(edit second.node, action)
+      :take_pieces => {
+        first.pieces.append(first.node.take_pieces())
+        second.pieces.append(second.node.take_pieces())
+      }
+      :collect(:first, at) => first.offer(at, edit collector, number)
+      :collect(:second, at) => second.offer(at, edit collector, number)
+      :collect_other(piece) => _ = collector.add(piece) catch _ { none }
+      :abandon(through) => collector.abandon_through(through)
+    }
+  }
+
+  first.is_accepted and second.is_accepted
+}
+
+type Reporter {
+  node: Node<Counts, Int>,
+  pieces: List<Piece<Counts, Int>> = [],
+  // Whether the collector has accepted one of those for the watched snapshot.
+  is_accepted: Bool = false,
+}
+
+fn Reporter.offer(
+  edit self,
+  at: Size,
+  edit collector: Collector<Counts, Int>,
+  number: SnapshotNumber,
+) {
+  piece = @pieces.get(at) else return
+  _ = collector.add(piece) catch _ { return }
+  if piece.number == number { @is_accepted = true }
 }
 
 // Both are new, or both are restored from snapshots of the same run, number and revision.

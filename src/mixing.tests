@@ -17,3 +17,15 @@ test "the theorem's pair passes messages and markers if both are new" {
 
   expect accepted.map(packet => packet.body) == [:message(10), :marker]
 }
+
+test "the theorem's collector accepts both nodes' pieces if both are new" {
+  topology = Topology(["a", "b"], [])
+  a = Member { name: "a", origin: :fresh(topology) }
+  expect run_collection(a, Member { ..a, name: "b" }, topology, 1, 1, [
+    :act(:first, :start),
+    :act(:second, :start),
+    :take_pieces,
+    :collect(:first, 0),
+    :collect(:second, 0),
+  ])
+}
