@@ -21,6 +21,7 @@
 14. A message that I've taken back is never delivered. It counts as never sent.
 15. Every other message is still delivered exactly once, in its channel's order.
 16. A checked save reads back as I saved it. With a bit flipped, cut short or with bytes added, it's refused.
+17. No snapshot is made from the pieces of nodes that didn't begin alike.
 
 ## Other rules that a user would notice
 - Snapshots are numbered 1, 2, 3 across the whole system. So the one that `start_snapshot` names may have begun elsewhere before the call, and another node or the collector may have given it up.
@@ -30,6 +31,7 @@
 - A restored system numbers its snapshots from 1 again, and counts its messages from 0. The reinjected ones count as sent. Its nodes have given nothing up.
 - A restore under the snapshot's own run is refused.
 - A packet is checked for its run, then its channel, then how its sender began, and then its turn.
+- A piece is checked for its run, then whether its snapshot is closed, then its process or channel, then whether it's repeated, and then how its node began.
 - A repeated packet or piece is refused and not ignored, since it may be from a process that restarted without a new run. A transport that repeats them can catch `:repeated` and `:closed`.
 - A snapshot whose pieces are a `Mismatch` is dropped, and can't be completed later.
 - A node keeps a copy of each message on a channel from its cut until that channel's marker arrives, or it gives that snapshot up.

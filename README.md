@@ -46,7 +46,7 @@ That prints `ann 100, bob 70` and `30 on bob -> ann`. demo/main.stet is a bank t
 - **Use a new run number whenever the system starts or is restored,** and give the same one to every node and the collector. That's how leftovers from before a crash are recognized. `snapshot.run + 1` won't do, since a second restore of that snapshot would repeat it.
 - **Restore every process together, from the same snapshot.** Each one resumes from `snapshot.states[name]`, with a node from `Node.restore`.
 
-Two nodes *began alike* if both are new, or both were restored from snapshots of the same run, number and [revision](#reshaping). If a packet's sender and receiver didn't, `receive` fails with `:mixed_restore` and the channel, so a mixed restore shows at the first packet between them.
+Two nodes *began alike* if both are new, or both were restored from snapshots of the same run, number and [revision](#reshaping). If a packet's sender and receiver didn't, `receive` fails with `:mixed_restore` and the channel, so a mixed restore shows at the first packet between them. The collector checks too. If a piece's node didn't begin like those whose pieces it holds for that snapshot, `add` fails with `:mixed_restore` and the process that made the piece, which for a channel is its receiver. The first piece to arrive decides, so the process that's named may be the one that was restored correctly.
 
 The package can't tell if you repeat an earlier run's number. Messages can then be lost or doubled, with no error.
 
@@ -63,7 +63,7 @@ The package can't tell if you repeat an earlier run's number. Messages can then 
 | `node.abandon_through(number)` | [Gives up](#giving-snapshots-up) that snapshot and the older ones, whether or not the node has recorded them. With 0, or a number that's already given up, it does nothing. |
 | `node.copies_held()` | Counts the messages that the node is keeping for its recordings. Each counts once, however many snapshots need it. Those in queued packets and pieces don't count. |
 | `node.take_packets()`, `node.take_pieces()` | Return what's waiting to be carried. |
-| `collector.add(piece)` | Returns the snapshot if that was its last piece. |
+| `collector.add(piece)` | Returns the snapshot if that was its last piece. It fails, and changes nothing, if the piece is from another run, for a closed snapshot, outside the topology, repeated or from a node that didn't begin alike. |
 | `collector.progress(number)`, `collector.incomplete()` | Say which processes and channels haven't reported, and which snapshots are waiting. `progress(0)` is closed. |
 | `collector.abandon_through(number)` | Gives up on that snapshot and the older ones. Their late pieces fail with `:closed`. With 0, it does nothing. |
 | `snapshot.states`, `snapshot.channels` | Give each process's state, and each channel's counts and messages in flight. |
@@ -95,6 +95,8 @@ A checked save is the snapshot's plain bytes, behind 16 that give the save's siz
 Packets, pieces and snapshots can be written as JSON or bytes if your state and message types can. They carry those types' versions, so a later build upgrades what an earlier one wrote (`stet doc HOW.migrate`). If you save one inside a type of your own, that type needs `is_saved = true`.
 
 A packet that was written before packets said how their sender began counts as a new node's, so a restored node refuses it. A build from before then can't read today's packets as bytes, and doesn't check them as JSON, so upgrade all of a system's processes together.
+
+The same goes for pieces. One that was written before pieces said how their node began counts as a new node's, even if its node was restored, so a mixed restore doesn't show among such pieces. A collector from before then can't read today's pieces as bytes, and doesn't check them as JSON.
 
 Snapshots and packets that were written before there were revisions still read, and have none. A build from before then can't read today's snapshots or packets as bytes, and ignores their revisions as JSON.
 
@@ -176,7 +178,7 @@ That a snapshot does complete is only tested. The proof also has each node's pac
 
 **Of a channel whose transport keeps order and loses nothing** (src/delivery.stet). No send or packet is refused, and just the messages that weren't taken back arrive, once each and in order, including all those that a restore put back. That holds for two ends that are both new or both restored from one snapshot, whatever snapshots are under way or given up, and however late the nodes are emptied.
 
-**Of two nodes that didn't begin alike** (src/mixing.stet). Neither accepts any message or marker of the other's, whatever else they do. That includes nodes restored from different revisions of a snapshot, or from a revision and its original. Only packets are checked, so the collector won't notice a mixed restore of processes that no channels connect.
+**Of two nodes that didn't begin alike** (src/mixing.stet). Neither accepts any message or marker of the other's, and no collector accepts pieces of one snapshot from both, whatever else they do. That includes nodes restored from different revisions of a snapshot, or from a revision and its original.
 
 **Of a checked save** (src/saving.stet). If its bytes are intact, it reads back as it was saved. With any one bit or byte changed, cut short, or with bytes added at its end, it's refused as damaged. That saving succeeds is only tested, and so are other kinds of damage, upgrades and `:wrong_type`.
 

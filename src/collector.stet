@@ -1,7 +1,7 @@
 // Gathers the pieces of a run's snapshots, and gives out each snapshot once it's complete.
 import ./snapshot { Mismatch, Reports, Snapshot, adds_up, assemble }
 import ./topology { Channel, Topology }
-import ./wire { ChannelReport, Piece, ProcessReport, Report, Run, SnapshotNumber }
+import ./wire { ChannelReport, Piece, ProcessReport, Run, SnapshotId, SnapshotNumber }
 
 // Why a collector refused a piece. It's left as it was.
 pub type PieceError =
@@ -10,6 +10,7 @@ pub type PieceError =
   | unknown_channel(Channel)
   | repeated
   | closed(SnapshotNumber)
+  | mixed_restore(Text)  // This process didn't begin like those whose pieces are held.
 
 PieceError is Shown {
   fn text(self) -> Text {
@@ -19,6 +20,7 @@ PieceError is Shown {
       :unknown_channel(channel) => "there's no channel {channel}"
       :repeated => "the piece has already been added"
       :closed(number) => "snapshot {number} is no longer being collected"
+      :mixed_restore(name) => "{name} didn't begin like the processes that have already reported"
     }
   }
 }
@@ -92,6 +94,10 @@ pub fn Collector.add(edit self, take piece: Piece<State, Message>) -> Snapshot<S
       }
   }
 
+  // A snapshot's first piece settles how the nodes of all its others have to have begun.
+  claim if not fails PieceError(_) { @admits_only(added.number, added.restored_from) }
+  claim every number, reports in before.open { @admits_only(number, reports.restored_from) }
+
   // The piece is kept under its own snapshot until that closes, and no other piece is disturbed.
   claim if not fails PieceError(_) {
     every number: SnapshotNumber {
@@ -109,10 +115,10 @@ pub fn Collector.add(edit self, take piece: Piece<State, Message>) -> Snapshot<S
     }
   }
 
-  Piece { run, number, report } = take piece
-  if @refusal(run, number, report) is some(reason) { fail reason }
+  if @refusal(piece) is some(reason) { fail reason }
 
-  edit reports = @open.get_or_insert(number, Reports {})
+  Piece { run, restored_from, number, report } = take piece
+  edit reports = @open.get_or_insert(number, Reports { restored_from })
   match take report {
     :process(process) => _ = reports.processes.put(copy process.name, process)
     :channel(recorded) => reports.channels[recorded.channel] = take recorded.in_flight
@@ -208,25 +214,23 @@ fn Collector.compact_closed(edit self) {
   }
 }
 
-fn Collector.refusal(
-  self,
-  run: Run,
-  number: SnapshotNumber,
-  report: Report<State, Message>,
-) -> PieceError? {
-  if run != @run { return :wrong_run(run) }
-  if @is_closed(number) { return :closed(number) }
+fn Collector.refusal(self, piece: Piece<State, Message>) -> PieceError? {
+  if piece.run != @run { return :wrong_run(piece.run) }
+  if @is_closed(piece.number) { return :closed(piece.number) }
 
-  match report {
+  match piece.report {
     :process(ProcessReport { name, .. }) => {
       if not @topology.processes.has(name) { return :unknown_process(name) }
-      if @has_process(number, name) { :repeated } else { none }
+      if @has_process(piece.number, name) { return :repeated }
     }
     :channel(ChannelReport { channel, .. }) => {
       if not @topology.channels.has(channel) { return :unknown_channel(channel) }
-      if @has_channel(number, channel) { :repeated } else { none }
+      if @has_channel(piece.number, channel) { return :repeated }
     }
   }
+
+  held = try @open.get(piece.number)
+  if held.restored_from != piece.restored_from { :mixed_restore(piece.maker()) } else { none }
 }
 
 fn Collector.has_process(self, number: SnapshotNumber, name: Str) -> Bool {
@@ -260,8 +264,23 @@ proof fn same_size_means_same_keys<K: Exact>(part: [K], whole: [K]) {
   if every key in whole { part.has(key) } { pigeonhole(whole, key => key, part) }
 }
 
-// The claims above are written in these terms. The first two say what the collector holds, and the
-// others what it would hold with one more piece.
+// The claims above are written in these terms. The first four say what the collector holds, and
+// the others what it would hold with one more piece.
+
+// Whether any pieces that it holds of the snapshot are from nodes that began in this way.
+spec fn Collector.admits(self, number: SnapshotNumber, restored_from: SnapshotId?) -> Bool {
+  reports = @open.get(number) else return true
+  reports.restored_from == restored_from
+}
+
+// Whether the snapshot is shut to the pieces of nodes that began in any other way.
+internal spec fn Collector.admits_only(
+  self,
+  number: SnapshotNumber,
+  restored_from: SnapshotId?,
+) -> Bool {
+  @is_closed(number) or (@open.has(number) and @admits(number, restored_from))
+}
 
 internal spec fn Collector.process(
   self,
@@ -308,12 +327,15 @@ spec fn Collector.in_flight_with(
 }
 
 spec fn Collector.wants(self, piece: Piece<State, Message>) -> Bool {
-  piece.run == @run and not @is_closed(piece.number) and match piece.report {
-    :process(report) =>
-      @topology.processes.has(report.name) and @process(piece.number, report.name) is none
-    :channel(report) =>
-      @topology.channels.has(report.channel) and @in_flight(piece.number, report.channel) is none
-  }
+  piece.run == @run
+    and not @is_closed(piece.number)
+    and @admits(piece.number, piece.restored_from)
+    and match piece.report {
+      :process(report) =>
+        @topology.processes.has(report.name) and @process(piece.number, report.name) is none
+      :channel(report) =>
+        @topology.channels.has(report.channel) and @in_flight(piece.number, report.channel) is none
+    }
 }
 
 spec fn Collector.is_completed_by(self, piece: Piece<State, Message>) -> Bool {

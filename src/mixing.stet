@@ -5,7 +5,7 @@ import ./delivery { End }
 import ./node { Node }
 import ./proved { Counts, Origin }
 import ./topology { Channel, Topology }
-import ./wire { Packet, Piece, Run, SnapshotNumber }
+import ./wire { Packet, Piece, Run, SnapshotId, SnapshotNumber }
 
 // What either node can do on its own. Any packet at all may arrive from a third.
 pub type Action =
@@ -85,6 +85,12 @@ pub fn run_collection(
   var second = Reporter { node: other.origin.node(other.name, run) }
   var collector = Collector<Counts, Int>.new(topology, run)
   for errand in errands {
+    invariant first.began_as(one.origin.snapshot_id(), collector, number)
+    invariant second.began_as(other.origin.snapshot_id(), collector, number)
+    invariant if first.is_accepted and second.is_accepted {
+      one.origin.snapshot_id() == other.origin.snapshot_id()
+    }
+
     match errand {
       :act(:first, action) => act(edit first.node, action)
       :act(:second, action) => act(edit second.node, action)
@@ -118,6 +124,18 @@ fn Reporter.offer(
   piece = @pieces.get(at) else return
   _ = collector.add(piece) catch _ { return }
   if piece.number == number { @is_accepted = true }
+}
+
+// Its node and its pieces say how it began, and so does the collector once it has accepted one.
+spec fn Reporter.began_as(
+  self,
+  restored_from: SnapshotId?,
+  collector: Collector<Counts, Int>,
+  number: SnapshotNumber,
+) -> Bool {
+  @node.restored_from == restored_from
+    and (every piece in @pieces { piece.restored_from == restored_from })
+    and if @is_accepted { collector.admits_only(number, restored_from) }
 }
 
 // Both are new, or both are restored from snapshots of the same run, number and revision.

@@ -74,8 +74,9 @@ pub unique type Node<State: Owned, Message: Owned + Copy> {
   claim every pub method except [abandon_through] {
     @abandoned == old @abandoned and @abandoned_too_late == old @abandoned_too_late
   }
-  // Every packet says how its sender began, and that never changes.
+  // Every packet and piece says how its node began, and that never changes.
   claim every packet in @packets() { packet.restored_from == @restored_from }
+  claim every piece in @pieces { piece.restored_from == @restored_from }
   claim every pub method { @restored_from == old @restored_from }
   claim every pub method { identical(@reinjected, old @reinjected) }
   // The queue is in the order of sending, and each channel's messages in it have no gaps.
@@ -361,7 +362,7 @@ pub fn Node.receive<State: Owned, Message: Owned + Copy, E>(
       number = position.markers + 1
       if number > @recorded { @start_snapshot(local_state()) }
       report = ChannelReport { channel, in_flight: @inlets[channel].accept_marker() }
-      @pieces.push(Piece { run, number, report: :channel(report) })
+      @pieces.push(Piece { run, restored_from: @restored_from, number, report: :channel(report) })
       none
     }
   }
@@ -416,7 +417,13 @@ pub fn Node.start_snapshot(edit self, take state: State) -> ignorable SnapshotNu
 
   @recorded = @marked
   report = ProcessReport { name: @name, state, sent: @sent, received }
-  @pieces.push(Piece { run: @run, number: @recorded, report: :process(report) })
+  @pieces.push(Piece {
+    run: @run,
+    restored_from: @restored_from,
+    number: @recorded,
+    report: :process(report),
+  })
+
   proof one_more_round(old self, skipped, self)
   @recorded
 }

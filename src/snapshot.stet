@@ -3,7 +3,7 @@ import bytes { Anywhere, Bytes }
 import json { Json }
 import ./envelope
 import ./topology { Channel, Topology }
-import ./wire { ProcessReport, Revision, Run, SnapshotNumber }
+import ./wire { ProcessReport, Revision, Run, SnapshotId, SnapshotNumber }
 
 part checked, reshape
 
@@ -69,6 +69,8 @@ spec fn listed_for<Message: Exact>(channel: Channel, messages: [(Channel, Messag
 
 // The reports that have arrived for one snapshot.
 pub data Reports<State: Owned, Message: Owned> {
+  // How their nodes began, which is the same for all of them.
+  restored_from: SnapshotId?,
   processes: Map<Text, ProcessReport<State>> = Map(),
   channels: Map<Channel, List<Message>> = Map(),
 }

@@ -55,10 +55,24 @@ pub data ChannelReport<Message> { channel: Channel, in_flight: List<Message> }
 pub type Report<State, Message> = process(ProcessReport<State>) | channel(ChannelReport<Message>)
 
 // One part of a snapshot, on its way to the collector. Pieces may travel in any order.
-pub data Piece<State, Message> { run: Run, number: SnapshotNumber, report: Report<State, Message> }
+pub data Piece<State, Message> {
+  run: Run,
+  number: SnapshotNumber,
+  report: Report<State, Message>,
+  // The snapshot that its maker resumed from, or none if that's a new node.
+  restored_from: SnapshotId? = none,
+}
 
 Piece<State: Json, Message: Json> is Json { is_saved = true }
 Piece<State: Bytes<For>, Message: Bytes<For>> is Bytes { is_saved = true }
+
+// A channel is reported by the process that receives on it.
+internal fn Piece.maker(self) -> Str {
+  match @report {
+    :process(report) => report.name
+    :channel(report) => report.channel.to
+  }
+}
 
 internal spec fn ProcessReport.mentions(self, channel: Channel) -> Bool {
   @sent.has(channel) or @received.has(channel)

@@ -119,3 +119,53 @@ test "an old snapshot can be reshaped, and a node restored from that refuses tho
     expect node.receive(packet, () => 0) fails :mixed_restore(own)
   }
 }
+
+// Before pieces said how their node began, a new Bob in run 2 received his own marker.
+fn bobs_old_pieces() -> List<Piece<Int, Int>> {
+  process = read_either<Piece<Int, Int>>(
+    `{"run":2,"number":1,"report":{"process":{"name":"bob","state":100,"sent":[[{"from":"bob",`
+      + `"to":"bob","label":""},0]],"received":[[{"from":"bob","to":"bob","label":""},0]]}}}`,
+    "83502d0764766bc193d184df301e36c74a1ecd43626f626283610ab8156ae143626f6243626f624000186462"
+      + "83610ab8156ae143626f6243626f6240000201",
+  )
+
+  channel = read_either<Piece<Int, Int>>(
+    `{"run":2,"number":1,"report":{"channel":{"channel":{"from":"bob","to":"bob","label":""},`
+      + `"in_flight":[]}}}`,
+    "83502d0764766bc166738266737c9583610ab8156ae143626f6243626f6240400201",
+  )
+
+  [process, channel]
+}
+
+fn only_bob_talks() -> Topology {
+  Topology(["ann", "bob"], [Channel { from: "bob", to: "bob" }])
+}
+
+fn first_pieces(take node: Node<Int, Int>) -> List<Piece<Int, Int>> {
+  node.start_snapshot(100)
+  for packet in node.take_packets() { _ = node.receive(packet, () => 0) }
+  node.take_pieces()
+}
+
+fn new_pieces(name: Str, run: Int) -> List<Piece<Int, Int>> {
+  first_pieces(Node.new(only_bob_talks(), name, run))
+}
+
+test "a new node's pieces, whether old or today's, don't join a restored node's" {
+  var earlier = Collector<Int, Int>.new(only_bob_talks(), 1)
+  snapshot =
+    (new_pieces("ann", 1) + new_pieces("bob", 1)).filter_map(piece => earlier.add(piece))[0]
+
+  var collector = Collector<Int, Int>.new(only_bob_talks(), 2)
+  expect collector.add(first_pieces(Node.restore(snapshot, "ann", run: 2))[0]) is none
+  for piece in new_pieces("bob", 2) + bobs_old_pieces() {
+    expect collector.add(piece) fails :mixed_restore("bob")
+  }
+}
+
+test "old pieces complete a snapshot with a new node's" {
+  var collector = Collector<Int, Int>.new(only_bob_talks(), 2)
+  complete = (new_pieces("ann", 2) + bobs_old_pieces()).filter_map(piece => collector.add(piece))
+  expect complete.size == 1 and complete[0].states.values() == [100, 100]
+}

@@ -1,6 +1,6 @@
 import bytes { Bytes }
 import json { Json }
-import snapshots { Channel, Collector, Node, Packet, Piece, Snapshot, Topology }
+import snapshots { Channel, Collector, Node, Packet, Piece, Snapshot, SnapshotId, Topology }
 
 data Shop is Json, Bytes { stock: Int }
 data Order is Json, Bytes { count: Int }
@@ -86,4 +86,13 @@ test "a restored node's packets still say where it began, once they've been writ
     .filter_map(packet => { node.receive(format.carry(packet), () => Shop { stock: 0 }) })
 
   expect delivered == [Order { count: 3 }]
+}
+
+test "a restored node's pieces still say where it began, once they've been written and read" {
+  format = each(Format.all)
+  var node = Node.restore(snapshot_through(format), "a", run: 2)
+  node.start_snapshot(Shop { stock: 7 })
+  for packet in node.take_packets() { _ = node.receive(packet, () => Shop { stock: 0 }) }
+  piece = node.take_pieces()[each(0, 1)]
+  expect format.carry(piece).restored_from == SnapshotId { run: 1, number: 1 }
 }

@@ -1,7 +1,9 @@
 // Restores Ann and Bob from snapshots that may not be the same.
 import json
-import snapshots { ChannelError, Collector, Piece, Snapshot, Topology }
-import ./accounts { Account, audit, not_asked, snapshot_of_200, to_ann, to_bob }
+import snapshots {
+  ChannelError, ChannelReport, Collector, Missing, Piece, PieceError, Snapshot, Topology,
+}
+import ./accounts { Account, audit, bank, not_asked, snapshot_of_200, to_ann, to_bob }
 
 // In the first, $30 is on its way from Bob to Ann. In the second, it has arrived.
 fn two_snapshots(run: Int = 1) -> (Snapshot<Int, Int>, Snapshot<Int, Int>) {
@@ -99,7 +101,59 @@ fn first_piece(snapshot: Snapshot<Int, Int>, name: Str, run: Int = 2) -> Piece<I
 }
 
 test "a mixed restore gives no snapshot, though no channel joins its two sides" {
+  (anns, bobs) = (first_piece(handed_to("ann", 1), "ann"), first_piece(handed_to("bob", 2), "bob"))
+  var collector = Collector<Int, Int>.new(apart(), 2)
+  expect collector.add(anns) is none
+  for _ in 0..2 { expect collector.add(bobs) fails :mixed_restore("bob") }
+  expect collector.progress(1) == :waiting(Missing { processes: ["bob"], channels: [] })
+  collector.abandon_through(1)
+  expect collector.add(bobs) fails :closed(1)
+
+  var another = Collector<Int, Int>.new(apart(), 2)
+  expect another.add(bobs) is none
+  expect another.add(anns) fails :mixed_restore("ann")
+}
+
+test "pieces of nodes that began alike complete a snapshot, even after another was refused" {
   var collector = Collector<Int, Int>.new(apart(), 2)
   expect collector.add(first_piece(handed_to("ann", 1), "ann")) is none
-  expect collector.add(first_piece(handed_to("bob", 2), "bob")) fails _
+  if each(false, true) {
+    expect collector.add(first_piece(handed_to("bob", 2), "bob")) fails :mixed_restore("bob")
+  }
+
+  snapshot = collector.add(first_piece(handed_to("ann", 1), "bob")) else panic("incomplete")
+  expect snapshot.states.values() == [100, 100]
 }
+
+test "how a piece's node began is checked after every other reason to refuse it" {
+  var collector = Collector<Int, Int>.new(Topology(["ann", "cy"], []), 2)
+  expect collector.add(first_piece(handed_to("ann", 1), "ann")) is none
+
+  other = handed_to("bob", 2)
+  expect collector.add(first_piece(other, "ann", run: 3)) fails :wrong_run(3)
+  expect collector.add(first_piece(other, "bob")) fails :unknown_process("bob")
+  expect collector.add(first_piece(other, "ann")) fails :repeated
+
+  report = ChannelReport<Int> { channel: to_ann, in_flight: [] }
+  piece = Piece { ..first_piece(other, "ann"), report: :channel(report) }
+  expect collector.add(piece) fails :unknown_channel(to_ann)
+}
+
+test "a channel's piece is refused in the name of its receiver, who made it" {
+  var ann = Account.open("ann", run: 2), bob = Account.open("bob", run: 2)
+  ann.node.start_snapshot(ann.balance)
+  bob.hear_from(edit ann)
+
+  var collector = Collector<Int, Int>.new(bank(), 2)
+  expect collector.add(first_piece(snapshot_of_200(), "ann")) is none
+  expect collector.add(bob.node.take_pieces()[1]) fails :mixed_restore("bob")
+}
+
+test "a piece is compared only with those of its own snapshot" {
+  var collector = Collector<Int, Int>.new(apart(), 2)
+  expect collector.add(first_piece(handed_to("ann", 1), "ann")) is none
+  expect collector.add(Piece { ..first_piece(handed_to("bob", 2), "bob"), number: 2 }) is none
+}
+
+expect "{PieceError.mixed_restore("bob")}"
+  == "bob didn't begin like the processes that have already reported"
