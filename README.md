@@ -45,6 +45,7 @@ That prints `ann 100, bob 70` and `30 on bob -> ann`. demo/main.stet is a bank t
 - **Empty the node after you use it.** Carry what `take_packets` returns to `packet.channel.to`, keeping each channel's order. Carry what `take_pieces` returns to the collector, in any order.
 - **Use a new run number whenever the system starts or is restored,** and give the same one to every node and the collector. That's how leftovers from before a crash are recognized. `snapshot.run + 1` won't do, since a second restore of that snapshot would repeat it.
 - **Restore every process together, from the same snapshot.** Each one resumes from `snapshot.states[name]`, with a node from `Node.restore`.
+- **Don't send the messages in flight again after `Node.restore`.** A restored node has already queued them, so sending what `to_reinject` lists too doubles them. The package can't tell those from new messages, and gives no error.
 
 Two nodes *began alike* if both are new, or both were restored from snapshots of the same run, number and [revision](#reshaping). If a packet's sender and receiver didn't, `receive` fails with `:mixed_restore` and the channel, so a mixed restore shows at the first packet between them. The collector checks too. If a piece's node didn't begin like those whose pieces it holds for that snapshot, `add` fails with `:mixed_restore` and the process that made the piece, which for a channel is its receiver. The first piece to arrive decides, so the process that's named may be the one that was restored correctly.
 
@@ -67,7 +68,7 @@ The package can't tell if you repeat an earlier run's number. Messages can then 
 | `collector.progress(number)`, `collector.incomplete()` | Say which processes and channels haven't reported, and which snapshots are waiting. `progress(0)` is closed. |
 | `collector.abandon_through(number)` | Gives up on that snapshot and the older ones. Their late pieces fail with `:closed`. With 0, it does nothing. |
 | `snapshot.states`, `snapshot.channels` | Give each process's state, and each channel's counts and messages in flight. |
-| `snapshot.to_reinject()` | Lists the messages in flight, for restoring by your own means. |
+| `snapshot.to_reinject()` | Lists the messages in flight, for restoring by your own means. [Don't send them](#your-part) if you use `Node.restore`. |
 | `snapshot.reshape(topology, revision, heirs, router, make_state)` | [Makes a snapshot of another topology](#reshaping), and leaves this one as it was. `heirs` and `router` can be left out. |
 | `snapshot.to_checked_bytes()`, `Snapshot<State, Message>.from_checked_bytes(saved)` | [Save a snapshot as bytes](#saving-a-snapshot), and read it back unless it's damaged. |
 | `snapshot.revision` | Gives a reshaped snapshot's revision. A collected one has none. |

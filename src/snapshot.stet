@@ -33,7 +33,8 @@ pub Snapshot<State: Json + Owned, Message: Json + Owned> is Json { is_saved = tr
 pub Snapshot<State: Bytes<For> + Owned, Message: Bytes<For> + Owned> is Bytes { is_saved = true }
 
 // Lists the messages that were in flight, which a restored system has to deliver before any others.
-// Those of each channel are in the order that they were sent. Node.restore sends them for you.
+// Those of each channel are in the order that they were sent. Node.restore has already queued them,
+// so sending them through a restored node doubles them.
 pub fn Snapshot.to_reinject<State: Owned, Message: Owned + Copy>(self) -> List<(Channel, Message)> {
   // Each channel gets just its own messages back, once each and in order.
   claim every channel: Channel {
