@@ -32,6 +32,10 @@ fn Bank.restore(audit: Audit, run: Int) -> Bank {
   Bank { branches, collector: Collector.new(audit.topology, run) }
 }
 
+fn Bank.save(self) -> List<u8> {
+  (@last_audit else panic("the audits had time to finish")).to_checked_bytes()
+}
+
 // The balance changes along with the send or the receive, before the node is used again.
 fn Branch.pay(edit self, channel: Channel, amount: Int) {
   if amount > @balance { return }
@@ -92,8 +96,8 @@ fn print_missing(collector: Collector<Int, Int>) {
   }
 }
 
-fn main() {
-  var rng = random.new(7), bank = Bank.open(Topology.mesh(["Oslo", "Lima", "Pune"]))
+fn work_until_crash(edit rng: random.Rng) -> Bank {
+  var bank = Bank.open(Topology.mesh(["Oslo", "Lima", "Pune"]))
   bank.work(20, edit rng)
   bank.start_audit("Oslo")
   bank.work(12, edit rng)
@@ -101,13 +105,22 @@ fn main() {
   bank.work(8, edit rng)
   print_missing(bank.collector)
   bank.work(60, edit rng)
+  bank
+}
 
-  saved = (bank.last_audit else panic("the audits had time to finish")).to_checked_bytes()
+fn resume(saved: [u8], edit rng: random.Rng) -> Bank {
   audit = Audit.from_checked_bytes(saved)
   Console.print("the bank crashes, and goes back to audit {audit.number}")
   for (channel, amount) in audit.to_reinject() { Console.print("  ${amount} is back on {channel}") }
 
-  bank = Bank.restore(audit, run: 2)
+  var bank = Bank.restore(audit, run: 2)
   bank.start_audit("Pune")
   bank.work(60, edit rng)
+  bank
+}
+
+fn main() {
+  var rng = random.new(7)
+  saved = work_until_crash(edit rng).save()
+  _ = resume(saved, edit rng)
 }
