@@ -6,12 +6,13 @@ It does no input or output. Each process sends and receives through a `Node`, yo
 Add it with `stet add PATH_TO_THIS_FOLDER local/snapshots`.
 
 ```stet
+import clock { random_id }
 import local/snapshots { Channel, Collector, Node, Topology }
 
 fn main() {
   // A process's state is its balance, and a message is an amount.
   topology = Topology.mesh(["ann", "bob"])
-  run = Random.below(1 << 50)  // One number for the whole system, and a new one for each restart.
+  run = random_id(1 << 50)  // One number for the whole system, and a new one for each restart.
   var ann = Node<Int, Int>.new(topology, "ann", run), ann_balance = 100
   var bob = Node<Int, Int>.new(topology, "bob", run), bob_balance = 100
   var collector = Collector<Int, Int>.new(topology, run)

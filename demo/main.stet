@@ -1,7 +1,8 @@
 // Three branches of a bank wire money to each other over a slow network. Audits run while they
 // work, and always find all of it. Then the bank crashes, and resumes from its last audit.
+import clock { random_id }
 import random
-import snapshots { Channel, Collector, Node, Packet, Snapshot, Topology }
+import snapshots { Channel, Collector, Node, Packet, Run, Snapshot, Topology }
 
 // A branch's state is its balance, and a message is an amount. Both are in dollars.
 type Audit = Snapshot<Int, Int>
@@ -15,15 +16,22 @@ type Bank {
   last_audit: Audit? = none,
 }
 
+// Draw one number for each start or restore, and give it to every node and the collector. It comes
+// from the system, since a constant, a seeded generator or `audit.run + 1` would give it again
+// after the next crash.
+fn new_run() -> Run { random_id(1 << 50) }
+
 fn Bank.open(topology: Topology) -> Bank {
+  run = new_run()
   branches = Map.of(topology.processes.keys(), name => {
-    (copy name, Branch { balance: 1000, node: Node.new(topology, name, run: 1) })
+    (copy name, Branch { balance: 1000, node: Node.new(topology, name, run) })
   })
 
-  Bank { branches, collector: Collector.new(topology, run: 1) }
+  Bank { branches, collector: Collector.new(topology, run) }
 }
 
-fn Bank.restore(audit: Audit, run: Int) -> Bank {
+fn Bank.restore(audit: Audit) -> Bank {
+  run = new_run()
   var branches = Map<Text, Branch>()
   for name, balance in audit.states {
     branches[name] = Branch { balance, node: Node.restore(audit, name, run) }
@@ -113,7 +121,7 @@ fn resume(saved: [u8], edit rng: random.Rng) -> Bank {
   Console.print("the bank crashes, and goes back to audit {audit.number}")
   for (channel, amount) in audit.to_reinject() { Console.print("  ${amount} is back on {channel}") }
 
-  var bank = Bank.restore(audit, run: 2)
+  var bank = Bank.restore(audit)
   bank.start_audit("Pune")
   bank.work(60, edit rng)
   bank
