@@ -38,20 +38,30 @@ pub type Collector<State: Owned, Message: Owned> {
   // Snapshots mostly close in order, so only those that closed ahead of an older one are listed.
   closed_through: Size = 0,
   closed_ahead: Set<Size> = Set(),
+  // The newest snapshot of which it has ever accepted a piece, or else 0.
+  newest_accepted: ProofOnly<Size> = proof_only(0),
 }
   claim every _, reports in @open { reports.are_within(@topology) }
   // It holds no pieces of a snapshot that's closed, and sits on none that has all of its pieces.
   claim every number, _ in @open { number > @closed_through and not @closed_ahead.has(number) }
   claim every _, reports in @open { not reports.cover(@topology) }
   claim every _, reports in @open { reports.processes.size + reports.channels.size > 0 }
-  // Nor does it list a snapshot that closed_through already covers.
-  claim every number in @closed_ahead { number > @closed_through }
+  // Nor does it list a snapshot that closed_through covers, or could be moved on to cover.
+  claim every number in @closed_ahead { number > @closed_through + 1 }
+  // Past closed_through, the newest snapshot that it knows of is the newest with an accepted piece.
+  claim every number, _ in @open { number <= @newest_accepted }
+  claim every number in @closed_ahead { number <= @newest_accepted }
+  claim @newest_accepted <= @closed_through
+    or @open.has(@newest_accepted)
+    or @closed_ahead.has(@newest_accepted)
 
   claim every pub method { @run == old @run and identical(@topology, old @topology) }
+  claim every pub method except [add] { @newest_accepted == old @newest_accepted }
 
 pub fn Collector.new(take topology: Topology, run: Run) -> Collector<State, Message> {
   claim result.run == run and identical(result.topology, old topology) and result.open.is_empty()
   claim every number: SnapshotNumber { not result.is_closed(number) }
+  claim result.newest_accepted == 0
 
   Collector { topology, run }
 }
@@ -65,6 +75,9 @@ pub fn Collector.add(edit self, take piece: Piece<State, Message>) -> Snapshot<S
 
   claim if fails PieceError(_) { identical(self, before) }
   claim (fails PieceError(_)) == not before.wants(added)
+  claim if not fails PieceError(_) {
+    @newest_accepted == max(before.newest_accepted, added.number)
+  }
 
   // A snapshot comes out just when every process and channel has reported.
   claim if succeeds { (result is not none) == before.is_completed_by(added) }
@@ -118,6 +131,7 @@ pub fn Collector.add(edit self, take piece: Piece<State, Message>) -> Snapshot<S
   if @refusal(piece) is some(reason) { fail reason }
 
   Piece { run, restored_from, number, report } = take piece
+  @newest_accepted = proof_only(max(@newest_accepted, number))
   edit reports = @open.get_or_insert(number, Reports { restored_from })
   match take report {
     :process(process) => _ = reports.processes.put(copy process.name, process)
@@ -127,7 +141,7 @@ pub fn Collector.add(edit self, take piece: Piece<State, Message>) -> Snapshot<S
   if not has_all(reports, @topology) { return none }
   complete = @open.swap_remove(number) else panic("the snapshot was just added to")
   @closed_ahead.add(number)
-  @compact_closed()
+  compact_closed(edit @closed_through, edit @closed_ahead)
   assemble(@topology, run, number, complete)
 }
 
@@ -162,6 +176,11 @@ pub fn Collector.progress(self, number: Size) -> Progress {
 
 // Lists the snapshots that have some of their pieces but not all, oldest first.
 pub fn Collector.incomplete(self) -> List<SnapshotNumber> {
+  // An empty list means that there's nothing to give up.
+  claim if result.is_empty() {
+    every number in 1..=@newest_accepted { @is_closed(number) }
+  }
+
   claim every number: SnapshotNumber { result.has(number) == @open.has(number) }
   claim every i in 1..result.size { result[i - 1] < result[i] }
 
@@ -197,20 +216,25 @@ pub fn Collector.abandon_through(edit self, number: Size) {
   }
 
   @closed_through = max(@closed_through, number)
-  @compact_closed()
+  prove every other, _ in @open { other > @closed_through and not @closed_ahead.has(other) }
+  compact_closed(edit @closed_through, edit @closed_ahead)
 }
 
 fn Collector.is_closed(self, number: Size) -> Bool {
   number <= @closed_through or @closed_ahead.has(number)
 }
 
-fn Collector.compact_closed(edit self) {
-  claim every number: Size { @is_closed(number) == (old self).is_closed(number) }
+fn compact_closed(edit through: Size, edit ahead: Set<Size>) {
+  proved require every number in ahead { number > through }
+  claim through >= old through and every number in ahead { number > through + 1 }
+  claim every number: Size {
+    (number <= through or ahead.has(number)) == (number <= old through or (old ahead).has(number))
+  }
 
-  while Size.of(@closed_through + 1) is some(next) and @closed_ahead.swap_remove(next) {
-    decreases @closed_ahead.size
+  while Size.of(through + 1) is some(next) and ahead.swap_remove(next) {
+    decreases ahead.size
 
-    @closed_through = next
+    through = next
   }
 }
 
