@@ -1,8 +1,7 @@
 # Notes
 
 ## Open questions about the spec
-- **Is it all right that a snapshot makes a waiting message too late to take back?** If Ann sends 10 and then records 90, that snapshot needs the 10 in flight. Taking it back would lose the money or make the pieces a `Mismatch`, against rules 2, 7 and 8. So `take_back` gives nothing, unless Ann's node gave that snapshot up before making all of its pieces, since it then can't complete.
-- **Should a message that a restore put back be open to taking back?** It's waiting in the node, but rule 5 says that it's delivered, so `take_back` gives nothing. Allowing it would spoil no snapshot, but rule 5 would need an exception.
+None.
 
 ## Rules that must always hold
 1. No snapshot shows a message received without showing it sent.
@@ -22,6 +21,7 @@
 15. Every other message is still delivered exactly once, in its channel's order.
 16. A checked save reads back as I saved it. With a bit flipped, cut short or with bytes added, it's refused.
 17. No snapshot is made from the pieces of nodes that didn't begin alike.
+18. If nothing is listed as incomplete, every snapshot up to the newest with an accepted piece is closed.
 
 ## Other rules that a user would notice
 - Snapshots are numbered 1, 2, 3 across the whole system. So the one that `start_snapshot` names may have begun elsewhere before the call, and another node or the collector may have given it up.
@@ -33,7 +33,7 @@
 - A packet is checked for its run, then its channel, then how its sender began, and then its turn.
 - A piece is checked for its run, then whether its snapshot is closed, then its process or channel, then whether it's repeated, and then how its node began.
 - A repeated packet or piece is refused and not ignored, since it may be from a process that restarted without a new run. A transport that repeats them can catch `:repeated` and `:closed`.
-- A snapshot whose pieces are a `Mismatch` is dropped, and can't be completed later.
+- A snapshot whose pieces are a `Mismatch` is dropped, and can't be completed later. Its pieces still count as accepted, so `incomplete` may list an older snapshot that has none.
 - A node keeps a copy of each message on a channel from its cut until that channel's marker arrives, or it gives that snapshot up.
 - A process may have a channel to itself, or no channels. The topology is fixed for a run, and a restore uses its snapshot's. To change it, reshape the snapshot.
 - `progress` and `abandon_through` take a `Size`, so a number below 0 or above 2^56 panics.

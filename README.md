@@ -66,7 +66,8 @@ The package can't tell if you repeat an earlier run's number. Messages can then 
 | `node.copies_held()` | Counts the messages that the node is keeping for its recordings. Each counts once, however many snapshots need it. Those in queued packets and pieces don't count. |
 | `node.take_packets()`, `node.take_pieces()` | Return what's waiting to be carried. |
 | `collector.add(piece)` | Returns the snapshot if that was its last piece. It fails, and changes nothing, if the piece is from another run, for a closed snapshot, outside the topology, repeated or from a node that didn't begin alike. |
-| `collector.progress(number)`, `collector.incomplete()` | Say which processes and channels haven't reported, and which snapshots are waiting. `progress(0)` is closed. |
+| `collector.progress(number)` | Says which processes and channels haven't reported. `progress(0)` is closed. |
+| `collector.incomplete()` | Lists the snapshots that have some of their pieces, oldest first. The oldest that isn't closed is listed even if it has none, once a piece of a later one has been accepted. Others with no pieces aren't. |
 | `collector.abandon_through(number)` | Gives up on that snapshot and the older ones. Their late pieces fail with `:closed`. With 0, it does nothing. |
 | `snapshot.states`, `snapshot.channels` | Give each process's state, and each channel's counts and messages in flight. |
 | `snapshot.to_reinject()` | Lists the messages in flight, for restoring by your own means. [Don't send them](#your-part) if you use `Node.restore`. |
@@ -161,6 +162,8 @@ If the router or the state maker fails, you get its failure. A `ReshapeError` gi
 ## Giving snapshots up
 A node keeps a copy of each message from a snapshot's cut until that channel's marker arrives. If it never does, `node.copies_held()` keeps growing. Call `abandon_through` on the collector and on whichever nodes you can reach, at any time. Each acts only for itself, and later snapshots complete whether or not the others were told.
 
+The collector remembers the number of each snapshot that closes ahead of an older one. So it too keeps growing until you give up a snapshot whose pieces were lost, which `incomplete` lists.
+
 The node lets go of the copies that only those snapshots needed, and makes no more copies or pieces for them. What it has already queued stays queued. It still passes their markers on, without asking for the local state.
 
 The call is quick however large the number, but **the next `start_snapshot` may cost as much as starting every number that it skips.** It sends each one's markers, and nodes that weren't told record each one. So give up through a number that has been used, and not through a billion to mean "all".
@@ -202,7 +205,8 @@ That a message's place is the one that the router chose, or the usual one, is on
 - A node's `abandon_through` queues nothing, and changes nothing if the number is 0 or already given up.
 - On each channel, a node keeps just the messages since the oldest cut of a snapshot that it hasn't given up and whose marker hasn't arrived. `copies_held` counts those.
 - A packet or a piece from another run is refused. Nothing changes when one is refused, or when `local_state` fails.
-- The collector gives out a snapshot only when every process and channel has reported for it, and it holds just the states, counts and messages that they reported. Until then, `progress` lists exactly those that haven't, and `incomplete` lists the snapshot once it has a piece.
+- The collector gives out a snapshot only when every process and channel has reported for it, and it holds just the states, counts and messages that they reported. Until then, `progress` lists exactly those that haven't.
+- `incomplete` lists, oldest first and once each, just the snapshots that have some of their pieces, and the oldest that isn't closed if a piece of a later one has been accepted. If it lists nothing, every snapshot up to the newest with an accepted piece is closed.
 - The last piece gives out the snapshot unless the pieces disagree about a channel, and then `add` drops the snapshot and fails with a `Mismatch` that names the channel. They disagree if a process reports a channel that the collector's topology lacks, if one of a channel's ends doesn't report it, or if its counts don't add up.
 - A collector's `abandon_through` closes just that snapshot and the older ones, which are then never given out. `progress(0)` is closed.
 - `to_reinject` lists exactly each channel's messages in flight, in order. A restored node has exactly those of its outgoing channels queued, and later sends go behind them.
@@ -219,7 +223,7 @@ That a message's place is the one that the router chose, or the usual one, is on
 - Tested on random systems of one to seven processes, against each process's full history, with nodes that are emptied at once or late: that markers spread until a snapshot completes, that it does so unless a node gave it up before making its pieces, that it has the states that were supplied for it, that it lists things in the topology's order, and `unreached_from`.
 - Tested on the same systems: that `take_back` gives the message unless it has left, was put back by a restore, or is in a state that was supplied for a snapshot which the node hasn't given up unfinished.
 - Tested on 3,000 random reshapings, against a slow version: where each message goes, the order of a new channel's messages, what the router and the state maker are asked and in what order, and which refusal is given, if any.
-- Tested on random values: that JSON and bytes read back as they were written, or upgraded if a type has a new version.
-- Tested by examples: which reason a refusal gives, that `local_state` is only called when a snapshot needs it, and that packets, pieces and snapshots from before packets said how their sender began, or from before revisions, still read.
+- Tested on random values: that JSON, bytes and checked saves read back as they were written, or upgraded if a type has a new version, and that a checked save with several bytes changed is refused.
+- Tested by examples: which reason a refusal gives and which process it names, that `local_state` is only called when a snapshot needs it, and that packets, pieces and snapshots from before packets or pieces said how their node began, or from before revisions, still read.
 - Checked whenever a snapshot is read from JSON or bytes: it has every process and channel of its topology, and each channel's counts add up.
-- test/large.stet runs a million messages in flight, 100,000 overlapping snapshots, a backlog of 100,000 that are closed one at a time, a node that gives up 100,000 snapshots and a million copies one snapshot at a time, a start that skips 100,000 numbers, 300 fully connected processes, a reshaping of those and a million messages to 150, a reshaping of one process to 200,000 and back, a million messages that are taken back one at a time, from one channel and from 1,000, and a checked save of a million messages. Each takes about a second or less.
+- test/large.stet runs a million messages in flight, 100,000 overlapping snapshots, a backlog of 100,000 that are closed one at a time, a million snapshots after a lost one, a node that gives up 100,000 snapshots and a million copies one snapshot at a time, a start that skips 100,000 numbers, 300 fully connected processes, a reshaping of those and a million messages to 150, a reshaping of one process to 200,000 and back, a million messages that are taken back one at a time, from one channel and from 1,000, and a checked save of a million messages. Each takes about a second or less.

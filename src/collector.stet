@@ -174,17 +174,28 @@ pub fn Collector.progress(self, number: Size) -> Progress {
   })
 }
 
-// Lists the snapshots that have some of their pieces but not all, oldest first.
+// Lists the snapshots that have some of their pieces but not all, oldest first. The oldest that
+// isn't closed is listed even if it has none, once a piece of a later one has been accepted.
 pub fn Collector.incomplete(self) -> List<SnapshotNumber> {
   // An empty list means that there's nothing to give up.
   claim if result.is_empty() {
     every number in 1..=@newest_accepted { @is_closed(number) }
   }
 
-  claim every number: SnapshotNumber { result.has(number) == @open.has(number) }
+  claim every number: SnapshotNumber {
+    result.has(number)
+      == (@open.has(number) or (@is_oldest_waiting(number) and number < @newest_accepted))
+  }
+
   claim every i in 1..result.size { result[i - 1] < result[i] }
 
-  @open.keys().sorted()
+  var numbers = @open.keys().sorted()
+  if @open.is_empty() and @closed_ahead.is_empty() { return numbers }
+  oldest = @closed_through + 1
+  prove not @is_closed(oldest)
+  prove every number: SnapshotNumber { @is_oldest_waiting(number) == (number == oldest) }
+  if not @open.has(oldest) { numbers.insert(0, oldest) }
+  numbers
 }
 
 // Gives up on this snapshot and all older ones, and frees their pieces. Those that come later are
@@ -288,8 +299,12 @@ proof fn same_size_means_same_keys<K: Exact>(part: [K], whole: [K]) {
   if every key in whole { part.has(key) } { pigeonhole(whole, key => key, part) }
 }
 
-// The claims above are written in these terms. The first four say what the collector holds, and
+// The claims above are written in these terms. The first five say what the collector holds, and
 // the others what it would hold with one more piece.
+
+spec fn Collector.is_oldest_waiting(self, number: SnapshotNumber) -> Bool {
+  not @is_closed(number) and every older in 1..number { @is_closed(older) }
+}
 
 // Whether any pieces that it holds of the snapshot are from nodes that began in this way.
 spec fn Collector.admits(self, number: SnapshotNumber, restored_from: SnapshotId?) -> Bool {

@@ -91,6 +91,18 @@ test "pieces from two cuts don't make a snapshot" {
   expect collector.progress(1) == :closed
 }
 
+test "a mismatch's pieces count as accepted, so an older snapshot with none is listed" {
+  var collector = Collector<Int, Text>.new(Topology(["a"], []), 1)
+  expect collector.add(pieces_of(pair(), 2, [])[1][0]) fails Mismatch { .. }
+  expect collector.incomplete() == [1]
+}
+
+test "a refused piece doesn't get an older snapshot listed" {
+  var collector = Collector<Int, Text>.new(pair(), 2)
+  expect collector.add(pieces_of(pair(), 2, [])[1][0]) fails :wrong_run(1)
+  expect collector.incomplete().is_empty()
+}
+
 test "a collector that doesn't know of a channel can't leave it out" {
   var collector = Collector<Int, Text>.new(Topology(["a", "b"], [ab]), 1), pieces = four_pieces()
   _ = pieces.remove(1)
@@ -173,7 +185,7 @@ test "finished snapshots leave nothing behind" {
 test "everything can be abandoned at once" {
   var collector = Collector<Int, Text>.new(pair(), 1)
   collector.abandon_through(1 << 56)
-  expect collector.progress(1 << 56) == :closed
+  expect collector.progress(1 << 56) == :closed and collector.incomplete().is_empty()
 }
 
 // If each call visited the whole backlog, this would run past a test's time limit.

@@ -92,6 +92,22 @@ fn long_backlog() {
   check("still waiting", collector.incomplete().size, 0)
 }
 
+// Snapshot 1's only piece is lost. The list is asked for as each later snapshot completes.
+fn first_snapshot_lost() {
+  alone = Topology(["a"], [])
+  var node = Node<Int, Int>.new(alone, "a", 1), collector = Collector<Int, Int>.new(alone, 1)
+  node.start_snapshot(0)
+  _ = node.take_pieces()
+  for _ in 0..1_000_000 {
+    node.start_snapshot(0)
+    _ = collector.add(node.take_pieces()[0])
+    check("the sum of the listed numbers", collector.incomplete().sum(), 1)
+  }
+
+  collector.abandon_through(1)
+  check("still waiting", collector.incomplete().size, 0)
+}
+
 // The last node of a pipeline starts snapshots whose markers never come, and gives them up one at a
 // time.
 fn backlog_at_a_node() {
@@ -250,6 +266,7 @@ fn main() {
   timed("1,000,000 messages in flight", many_messages_in_flight)
   timed("100,000 overlapping snapshots", many_overlapping_snapshots)
   timed("a backlog of 100,000 snapshots", long_backlog)
+  timed("1,000,000 snapshots after a lost one", first_snapshot_lost)
   timed("100,000 snapshots given up at a node", backlog_at_a_node)
   timed("100,000 skipped numbers", many_skipped_numbers)
   timed("300 processes with 89,700 channels", many_channels)
