@@ -193,7 +193,6 @@ pub fn Collector.incomplete(self) -> List<SnapshotNumber> {
   if @open.is_empty() and @closed_ahead.is_empty() { return numbers }
   oldest = @closed_through + 1
   prove not @is_closed(oldest)
-  prove every number: SnapshotNumber { @is_oldest_waiting(number) == (number == oldest) }
   if not @open.has(oldest) { numbers.insert(0, oldest) }
   numbers
 }

@@ -41,8 +41,6 @@ internal proof fn change_shows(wrapped: [u8], at: Int, byte: u8) {
 
   if at >= header_size {
     contents = wrapped[header_size..]
-    prove wrapped.with_item_at(at, byte)[header_size..]
-      == contents.with_item_at(at - header_size, byte)
     crc.crc64_shows_change(0, contents, at - header_size, byte)
   }
 }

@@ -38,8 +38,12 @@ pub fn run_pair(
   for step in steps {
     // The prover can find most of these itself, but together they're the whole argument.
     invariant sender.restored_from == sender_origin.snapshot_id()
+
+    // The receiver doesn't forget how it began either.
     invariant receiver.restored_from == receiver_origin.snapshot_id()
     invariant every packet in wire { packet.restored_from == sender.restored_from }
+
+    // So a packet is only accepted if the two began alike.
     invariant accepted.is_empty() or sender.restored_from == receiver.restored_from
 
     match step {

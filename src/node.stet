@@ -730,7 +730,6 @@ proof fn no_gap_is_left<Message>(
   ahead = before[..at].filter(packet => packet.is_message_on(channel))
   behind = before[at + 1..].filter(packet => packet.is_message_on(channel))
   same_messages(packets[at..], before[at + 1..], channel)
-  prove identical(before, before[..at] + [before[at]] + before[at + 1..])
   prove identical(
     before.filter(packet => packet.is_message_on(channel)),
     ahead + if before[at].channel == channel { [before[at]] } else { behind },

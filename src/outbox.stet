@@ -210,22 +210,7 @@ proof fn newest_slot<Message>(slots: [Packet<Message>?], channel: Channel, at: I
   claim identical(filled(slots).get(filled(slots[..at]).size), slots[at])
 }
 
-proof fn all_moved_up<Message>(
-  slots: [Packet<Message>?],
-  before: [Packet<Message>?],
-  removed: Packet<Message>,
-) {
-  require are_moved_up(slots, before, removed)
-  claim identical(filled(slots), filled(before).map(later => moved_up(later, removed)))
-
-  if not slots.is_empty() {
-    all_moved_up(slots[..slots.size - 1], before[..slots.size - 1], removed)
-  }
-}
-
 proof fn slot_emptied<Message>(slots: [Packet<Message>?], before: [Packet<Message>?], at: Int) {
   require is_emptied(slots, before, at)
   claim is_without(filled(slots), filled(before), filled(before[..at]).size)
-
-  if before[at] is some(removed) { all_moved_up(slots[at + 1..], before[at + 1..], removed) }
 }
