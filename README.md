@@ -72,18 +72,18 @@ The package can't tell if you repeat an earlier run's number. Messages can then 
 | `snapshot.states`, `snapshot.channels` | Give each process's state, and each channel's counts and messages in flight. |
 | `snapshot.to_reinject()` | Lists the messages in flight, for restoring by your own means. [Don't send them](#your-part) if you use `Node.restore`. |
 | `snapshot.reshape(topology, revision, heirs, router, make_state)` | [Makes a snapshot of another topology](#reshaping), and leaves this one as it was. `heirs` and `router` can be left out. |
-| `snapshot.to_checked_bytes()`, `Snapshot<State, Message>.from_checked_bytes(saved)` | [Save a snapshot as bytes](#saving-a-snapshot), and read it back unless it's damaged. |
+| `encode_checked(snapshot)`, `decode_checked<Snapshot<State, Message>>(saved)` | [Save a snapshot as bytes](#saving-a-snapshot), and read it back unless it's damaged. |
 | `snapshot.revision` | Gives a reshaped snapshot's revision. A collected one has none. |
 | `Node.restore(snapshot, name, run)` | Makes a node with those messages already queued on its outgoing channels. |
 
 ## Saving a snapshot
 ```stet
 import io
-import local/snapshots { Snapshot }
+import local/snapshots { Snapshot, decode_checked, encode_checked }
 
-fn save(audit: Snapshot<Int, Int>) { io.save("audit.snapshot", audit.to_checked_bytes()) }
+fn save(audit: Snapshot<Int, Int>) { io.save("audit.snapshot", encode_checked(audit)) }
 
-fn load() -> Snapshot<Int, Int> { Snapshot<Int, Int>.from_checked_bytes(io.read("audit.snapshot")) }
+fn load() -> Snapshot<Int, Int> { decode_checked<Snapshot<Int, Int>>(io.read("audit.snapshot")) }
 ```
 A checked save is the snapshot's plain bytes, behind 16 that give the save's size and a CRC-64. So your state and message types have to be `Bytes`, and they're written, read and upgraded as their lines say. Saving fails with `TooDeep` if a type that contains itself nests too deeply to be read back. Reading fails with a `SaveError`:
 

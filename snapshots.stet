@@ -3,6 +3,8 @@
 
 pub module
 
+import bytes { Anywhere, Bytes }
+import ./src/checked
 import ./src/collector
 import ./src/node
 import ./src/snapshot
@@ -37,10 +39,22 @@ pub type PieceError = collector.PieceError
 pub type Snapshot<State: Owned, Message: Owned> = snapshot.Snapshot<State, Message>
 pub type Traffic<Message> = snapshot.Traffic<Message>
 pub type Mismatch = snapshot.Mismatch
-pub type SaveError = snapshot.SaveError
 
 pub type Route = snapshot.Route
 pub type Inherited<State> = snapshot.Inherited<State>
 pub type Handed<Message> = snapshot.Handed<Message>
 pub type ReshapeError = snapshot.ReshapeError
 pub type Stranded = snapshot.Stranded
+
+pub type SaveError = checked.SaveError
+
+// Saves a snapshot as bytes in which damage shows. It fails only if a state or a message nests more
+// deeply than a reader accepts.
+pub fn encode_checked<T: Bytes<Anywhere>>(value: T) -> List<u8> fails TooDeep {
+  checked.encode(value)
+}
+
+// Reads what encode_checked returned, and upgrades any states and messages of an older version.
+pub fn decode_checked<T: Bytes<Anywhere> + Owned>(saved: [u8]) -> T fails SaveError {
+  checked.decode<T>(saved)
+}

@@ -2,7 +2,9 @@
 // work, and always find all of it. Then the bank crashes, and resumes from its last audit.
 import clock { random_id }
 import random
-import snapshots { Channel, Collector, Node, Packet, Run, Snapshot, Topology }
+import snapshots {
+  Channel, Collector, Node, Packet, Run, Snapshot, Topology, decode_checked, encode_checked,
+}
 
 // A branch's state is its balance, and a message is an amount. Both are in dollars.
 type Audit = Snapshot<Int, Int>
@@ -41,7 +43,7 @@ fn Bank.restore(audit: Audit) -> Bank {
 }
 
 fn Bank.save(self) -> List<u8> {
-  (@last_audit else panic("the audits had time to finish")).to_checked_bytes()
+  encode_checked(@last_audit else panic("the audits had time to finish"))
 }
 
 // The balance changes along with the send or the receive, before the node is used again.
@@ -117,7 +119,7 @@ fn work_until_crash(edit rng: random.Rng) -> Bank {
 }
 
 fn resume(saved: [u8], edit rng: random.Rng) -> Bank {
-  audit = Audit.from_checked_bytes(saved)
+  audit = decode_checked<Audit>(saved)
   Console.print("the bank crashes, and goes back to audit {audit.number}")
   for (channel, amount) in audit.to_reinject() { Console.print("  ${amount} is back on {channel}") }
 

@@ -1,5 +1,10 @@
 // A way to save a snapshot as bytes that doesn't believe a damaged save.
-part of snapshot
+//
+// These aren't methods of Snapshot, because `stet add` reports unproved guards in a generic
+// function that writes or reads a Snapshot<State, Message>, and tells users that the package isn't
+// ready.
+import bytes { Anywhere, Bytes }
+import ./envelope
 
 // Why a save wasn't read.
 pub type SaveError =
@@ -15,19 +20,13 @@ SaveError is Shown {
   }
 }
 
-// It fails only if a state or a message nests more deeply than a reader accepts.
-pub fn Snapshot.to_checked_bytes<State: Bytes<Anywhere> + Owned, Message: Bytes<Anywhere> + Owned>(
-  self,
-) -> List<u8> fails TooDeep {
+pub fn encode<T: Bytes<Anywhere>>(value: T) -> List<u8> fails TooDeep {
   var contents = List<u8>()
-  bytes.encode_deep_to(self, edit contents)
+  bytes.encode_deep_to(value, edit contents)
   envelope.wrap(contents)
 }
 
-// Reads what to_checked_bytes returned, and upgrades any states and messages of an older version.
-pub fn Snapshot.from_checked_bytes<State: Bytes<Anywhere> + Owned, Message: Bytes<Anywhere> + Owned>(
-  saved: [u8],
-) -> Snapshot<State, Message> fails SaveError {
+pub fn decode<T: Bytes<Anywhere> + Owned>(saved: [u8]) -> T fails SaveError {
   contents = envelope.unwrap(saved) else fail :damaged
-  bytes.try_decode<Snapshot<State, Message>>(contents) else fail :wrong_type
+  bytes.try_decode<T>(contents) else fail :wrong_type
 }

@@ -1,8 +1,8 @@
 // A fourth theorem, about a checked save and what may happen to it before it's read. Nothing here
 // is part of the package that users import.
 import bytes
+import snapshots { SaveError, Snapshot, decode_checked, encode_checked }
 import ./envelope
-import ./snapshot { SaveError, Snapshot }
 
 // A byte can be set to any value, which covers a flip of any one bit.
 pub type Accident = nothing | set_byte(at: Size, to: u8) | cut_to(Size) | add(List<u8>)
@@ -14,7 +14,7 @@ pub fn save_and_read(snapshot: Snapshot<Int, Int>, accident: Accident) -> Outcom
   claim if succeeds and result.is_intact { bytes.is_copy(result.read_back, snapshot) }
   claim if succeeds and not result.is_intact { result.refusal == :damaged }
 
-  saved = snapshot.to_checked_bytes()
+  saved = encode_checked(snapshot)
   var found = copy saved
   match accident {
     :nothing => {}
@@ -27,7 +27,7 @@ pub fn save_and_read(snapshot: Snapshot<Int, Int>, accident: Accident) -> Outcom
   }
 
   is_intact = found == saved
-  read_back = Snapshot<Int, Int>.from_checked_bytes(found) catch refusal {
+  read_back = decode_checked<Snapshot<Int, Int>>(found) catch refusal {
     return Outcome { is_intact, read_back: none, refusal }
   }
 

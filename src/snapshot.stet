@@ -1,11 +1,10 @@
 // A complete, consistent picture of a system, and how one is put together from its reports.
-import bytes { Anywhere, Bytes }
+import bytes { Bytes }
 import json { Json }
-import ./envelope
 import ./topology { Channel, Topology }
 import ./wire { ProcessReport, Revision, Run, SnapshotId, SnapshotNumber }
 
-part checked, reshape
+part reshape
 
 // A channel at the cut. The counts are of messages since the run began.
 pub data Traffic<Message> { sent: Size, received: Size, in_flight: List<Message> }

@@ -1,6 +1,7 @@
 // Runs large systems, in which any work that grew with the square of the size would take minutes.
 import snapshots {
   Channel, Collector, Handed, Inherited, Node, Packet, Piece, ReshapeError, Snapshot, Topology,
+  decode_checked, encode_checked,
 }
 
 // Each case takes a few seconds at most, so this leaves room for a slow or busy machine.
@@ -246,11 +247,11 @@ fn batch_taken_back(channel_count: Size) {
 fn large_save() {
   topology = Topology(["Ann", "Bob"], [Channel { from: "Ann", to: "Bob" }])
   snapshot = busy_snapshot(topology, List.filled_by(1_000_000, i => i + 1))
-  var saved = snapshot.to_checked_bytes()
-  if Snapshot<Int, Int>.from_checked_bytes(saved) != snapshot { fail Misread {} }
+  var saved = encode_checked(snapshot)
+  if decode_checked<Snapshot<Int, Int>>(saved) != snapshot { fail Misread {} }
 
   saved[saved.size / 2] ^= 1
-  _ = Snapshot<Int, Int>.from_checked_bytes(saved) catch :damaged { return }
+  _ = decode_checked<Snapshot<Int, Int>>(saved) catch :damaged { return }
   fail DamageMissed {}
 }
 

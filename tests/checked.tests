@@ -1,59 +1,59 @@
 // Saves snapshots in the checked way, damages them, and reads them back.
 import bytes { Bytes }
 import codec
-import snapshots { Collector, Node, SaveError, Snapshot, Topology }
+import snapshots { Collector, Node, SaveError, Snapshot, Topology, decode_checked, encode_checked }
 import ./accounts { Account, audit, bank, snapshot_of_200 }
 
 type Audit = Snapshot<Int, Int>
 
 test "a save with any one bit flipped is refused" {
-  var saved = snapshot_of_200().to_checked_bytes()
+  var saved = encode_checked(snapshot_of_200())
   saved[each(0..saved.size)] ^= u8(1) << each(0..8)
-  expect Audit.from_checked_bytes(saved) fails :damaged
+  expect decode_checked<Audit>(saved) fails :damaged
 }
 
 test "a save that's cut short, or has a byte added anywhere, is refused" {
-  var saved = snapshot_of_200().to_checked_bytes()
+  var saved = encode_checked(snapshot_of_200())
   at = each(0..=saved.size)
-  if at < saved.size { expect Audit.from_checked_bytes(saved[..at]) fails :damaged }
+  if at < saved.size { expect decode_checked<Audit>(saved[..at]) fails :damaged }
   saved.insert(at, 0)
-  expect Audit.from_checked_bytes(saved) fails :damaged
+  expect decode_checked<Audit>(saved) fails :damaged
 }
 
 test "a save with several bytes changed is refused" (changes: List<(u8, u8)>) {
-  saved = snapshot_of_200().to_checked_bytes()
+  saved = encode_checked(snapshot_of_200())
   var found = copy saved
   for (at, byte) in changes { found[Int(at) % found.size] = byte }
-  if found != saved { expect Audit.from_checked_bytes(found) fails :damaged }
+  if found != saved { expect decode_checked<Audit>(found) fails :damaged }
 }
 
 test "a file of zeros is refused as damaged" {
-  expect Audit.from_checked_bytes(List.filled(each(0..40), u8(0))) fails :damaged
+  expect decode_checked<Audit>(List.filled(each(0..40), u8(0))) fails :damaged
 }
 
 test "a snapshot and its reshaping read back equal" {
   original = snapshot_of_200()
   snapshot = each(original, original.reshape(bank(), 7, (_, inherited, _) => inherited[0].state))
-  expect Audit.from_checked_bytes(snapshot.to_checked_bytes()) == snapshot
+  expect decode_checked<Audit>(encode_checked(snapshot)) == snapshot
 }
 
 test "a restore from a save delivers what was in flight once" {
-  snapshot = Audit.from_checked_bytes(snapshot_of_200().to_checked_bytes())
+  snapshot = decode_checked<Audit>(encode_checked(snapshot_of_200()))
   var ann = Account.restore(snapshot, "ann", run: 2), bob = Account.restore(snapshot, "bob", run: 2)
   next = audit(edit ann, edit bob)
   expect next.states.values() == [90, 110] and next.to_reinject().is_empty()
 }
 
 test "a sound save of another type is refused for that, and a damaged one as damaged" {
-  saved = snapshot_of_200().to_checked_bytes()
-  expect Snapshot<Text, Int>.from_checked_bytes(saved) fails :wrong_type
-  expect Snapshot<Int, Text>.from_checked_bytes(saved) fails :wrong_type
-  expect Snapshot<Text, Int>.from_checked_bytes(saved[..saved.size - 1]) fails :damaged
+  saved = encode_checked(snapshot_of_200())
+  expect decode_checked<Snapshot<Text, Int>>(saved) fails :wrong_type
+  expect decode_checked<Snapshot<Int, Text>>(saved) fails :wrong_type
+  expect decode_checked<Snapshot<Text, Int>>(saved[..saved.size - 1]) fails :damaged
 }
 
 test "plain bytes are refused, and still read in the plain way" {
   plain = bytes.encode(snapshot_of_200())
-  expect Audit.from_checked_bytes(plain) fails :damaged
+  expect decode_checked<Audit>(plain) fails :damaged
   expect bytes.try_decode<Audit>(plain) == snapshot_of_200()
 }
 
@@ -64,7 +64,7 @@ test "a save from the first build that made them still reads" {
     + "626f6240831e367c951ecd004000829d93b5ff6283610ab8156ae143626f6243616e6e4083610ab8156a"
     + "e143616e6e43626f62406243616e6e43626f62e0"
   saved = codec.from_hex(as_hex) else panic("not hex")
-  expect Audit.from_checked_bytes(saved) == snapshot_of_200()
+  expect decode_checked<Audit>(saved) == snapshot_of_200()
 }
 
 data Folder is Bytes { inside: List<Folder> = [] }
@@ -80,14 +80,14 @@ fn snapshot_of_folders(depth: Size) -> Snapshot<Folder, Int> {
 
 test "a state that contains its own type is saved, unless it's too deep to read back" {
   snapshot = snapshot_of_folders(20)
-  expect Snapshot<Folder, Int>.from_checked_bytes(snapshot.to_checked_bytes()) == snapshot
-  expect snapshot_of_folders(300).to_checked_bytes() fails TooDeep {}
+  expect decode_checked<Snapshot<Folder, Int>>(encode_checked(snapshot)) == snapshot
+  expect encode_checked(snapshot_of_folders(300)) fails TooDeep {}
 }
 
 test "a deep state that's saved at all reads back" {
   snapshot = snapshot_of_folders(each(0..300))
-  saved = snapshot.to_checked_bytes() catch _ { return }
-  expect Snapshot<Folder, Int>.from_checked_bytes(saved) == snapshot
+  saved = encode_checked(snapshot) catch _ { return }
+  expect decode_checked<Snapshot<Folder, Int>>(saved) == snapshot
 }
 
 expect "{SaveError.damaged}" == "the saved snapshot is damaged, or isn't a checked save"

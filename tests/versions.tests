@@ -2,7 +2,9 @@
 // that `stet doc HOW.migrate` says to.
 import bytes { Bytes }
 import json { Json }
-import snapshots { Channel, Collector, Node, Packet, Piece, Snapshot, Topology }
+import snapshots {
+  Channel, Collector, Node, Packet, Piece, Snapshot, Topology, decode_checked, encode_checked,
+}
 
 data Dollars is Json, Bytes { amount: u32 }
 data Cents { amount: Int }
@@ -59,8 +61,8 @@ fn expect_output_read_as<T: Json + Bytes<bytes.Anywhere> + Owned + Copy>(
   for at, packet in written.packets { expect_read_as(packet, wanted.packets[at]) }
   for at, piece in written.pieces { expect_read_as(piece, wanted.pieces[at]) }
   expect_read_as(written.snapshot, wanted.snapshot)
-  saved = written.snapshot.to_checked_bytes()
-  expect Snapshot<Cents, Cents>.from_checked_bytes(saved) == wanted.snapshot
+  saved = encode_checked(written.snapshot)
+  expect decode_checked<Snapshot<Cents, Cents>>(saved) == wanted.snapshot
 }
 
 fn in_cents(dollars: Dollars) -> Cents { Cents { amount: Int(dollars.amount) * 100 } }
@@ -84,11 +86,11 @@ test "whatever was written after an upgrade isn't upgraded again" (
 }
 
 test "a checked save in dollars is read in cents, and stays so when it's saved and read again" {
-  var saved = output_of(Dollars { amount: 7 }, [Dollars { amount: 3 }]).snapshot.to_checked_bytes()
+  var saved = encode_checked(output_of(Dollars { amount: 7 }, [Dollars { amount: 3 }]).snapshot)
   for _ in 0..2 {
-    snapshot = Snapshot<Cents, Cents>.from_checked_bytes(saved)
+    snapshot = decode_checked<Snapshot<Cents, Cents>>(saved)
     expect snapshot.states["a"] == Cents { amount: 700 }
     expect snapshot.to_reinject() == [(own, Cents { amount: 300 })]
-    saved = snapshot.to_checked_bytes()
+    saved = encode_checked(snapshot)
   }
 }
