@@ -24,10 +24,13 @@ pub fn Account.pay(edit self, channel: Channel, amount: Int) {
   @balance -= amount
 }
 
-pub fn Account.hear_from(edit self, edit other: Account) {
-  for packet in other.node.take_packets() {
-    if @node.receive(packet, () => @balance) is some(amount) { @balance += amount }
-  }
+// Receives all that the other has queued, and returns the amounts.
+pub fn Account.hear_from(edit self, edit other: Account) -> ignorable List<Int> {
+  other.node.take_packets().filter_map(packet => {
+    amount = try @node.receive(packet, () => @balance)
+    @balance += amount
+    amount
+  })
 }
 
 pub fn audit(edit starter: Account, edit other: Account) -> Snapshot<Int, Int> {

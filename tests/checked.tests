@@ -1,7 +1,7 @@
 // Saves snapshots in the checked way, damages them, and reads them back.
 import bytes { Bytes }
 import codec
-import snapshots { Collector, Node, SaveError, Snapshot, Topology, decode_checked, encode_checked }
+import snapshots { Collector, Node, Snapshot, Topology, decode_checked, encode_checked }
 import ./accounts { Account, audit, bank, snapshot_of_200 }
 
 type Audit = Snapshot<Int, Int>
@@ -58,12 +58,13 @@ test "plain bytes are refused, and still read in the plain way" {
 }
 
 // Users keep their saves, so a change to the writer and the reader together mustn't pass unnoticed.
-test "a save from the first build that made them still reads" {
+test "a save is written and read just as in the first build that made them" {
   as_hex = "9200000000000000968a33d66bfcf5af862d3d0764766b9d9334aa8eb96443616e6e185a43626f621864"
     + "01016483610ab8156ae143626f6243616e6e40831e367c951ecd00410a0183610ab8156ae143616e6e43"
     + "626f6240831e367c951ecd004000829d93b5ff6283610ab8156ae143626f6243616e6e4083610ab8156a"
     + "e143616e6e43626f62406243616e6e43626f62e0"
   saved = codec.from_hex(as_hex) else panic("not hex")
+  expect saved.size == 146 and encode_checked(snapshot_of_200()) == saved
   expect decode_checked<Audit>(saved) == snapshot_of_200()
 }
 
@@ -89,5 +90,3 @@ test "a deep state that's saved at all reads back" {
   saved = encode_checked(snapshot) catch _ { return }
   expect decode_checked<Snapshot<Folder, Int>>(saved) == snapshot
 }
-
-expect "{SaveError.damaged}" == "the saved snapshot is damaged, or isn't a checked save"

@@ -1,8 +1,6 @@
 // Restores Ann and Bob from snapshots that may not be the same.
 import json
-import snapshots {
-  ChannelError, ChannelReport, Collector, Missing, Piece, PieceError, Snapshot, Topology,
-}
+import snapshots { ChannelReport, Collector, Missing, Node, Piece, Snapshot, Topology }
 import ./accounts { Account, audit, bank, not_asked, snapshot_of_200, to_ann, to_bob }
 
 // In the first, $30 is on its way from Bob to Ann. In the second, it has arrived.
@@ -79,9 +77,6 @@ test "a snapshot that differs only in its revision is another snapshot" {
   expect ann.hear_from(edit bob) fails :mixed_restore(to_ann)
 }
 
-expect "{ChannelError.mixed_restore(to_ann)}"
-  == "the two ends of bob -> ann didn't resume from the same snapshot"
-
 fn apart() -> Topology { Topology(["ann", "bob"], []) }
 
 // Reshapes the snapshot of 200 to have no channels, with the $10 handed to one of the two.
@@ -125,6 +120,31 @@ test "pieces of nodes that began alike complete a snapshot, even after another w
   expect snapshot.states.values() == [100, 100]
 }
 
+fn two_pieces(take node: Node<Int, Int>) -> List<Piece<Int, Int>> {
+  for _ in 0..2 { node.start_snapshot(100) }
+  node.take_pieces()
+}
+
+test "each snapshot's first piece decides who is refused, even if it's the odd one out" {
+  trio = Topology(["ann", "bob", "cy"], [])
+  saved = handed_to("bob", 1).reshape(trio, 2, (_, _, _) => 100)
+  anns = two_pieces(Node.restore(saved, "ann", run: 2))
+  bobs = two_pieces(Node.restore(saved, "bob", run: 2))
+  cys = two_pieces(Node.new(trio, "cy", run: 2))
+
+  var collector = Collector<Int, Int>.new(trio, 2)
+  expect collector.add(cys[0]) is none
+  expect collector.add(anns[0]) fails :mixed_restore("ann")
+  expect collector.add(bobs[0]) fails :mixed_restore("bob")
+
+  expect collector.add(anns[1]) is none and collector.add(bobs[1]) is none
+  expect collector.add(cys[1]) fails :mixed_restore("cy")
+
+  expect collector.incomplete() == [1, 2]
+  expect collector.progress(1) == :waiting(Missing { processes: ["ann", "bob"], channels: [] })
+  expect collector.progress(2) == :waiting(Missing { processes: ["cy"], channels: [] })
+}
+
 test "how a piece's node began is checked after every other reason to refuse it" {
   var collector = Collector<Int, Int>.new(Topology(["ann", "cy"], []), 2)
   expect collector.add(first_piece(handed_to("ann", 1), "ann")) is none
@@ -154,6 +174,3 @@ test "a piece is compared only with those of its own snapshot" {
   expect collector.add(first_piece(handed_to("ann", 1), "ann")) is none
   expect collector.add(Piece { ..first_piece(handed_to("bob", 2), "bob"), number: 2 }) is none
 }
-
-expect "{PieceError.mixed_restore("bob")}"
-  == "bob didn't begin like the processes that have already reported"

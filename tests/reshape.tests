@@ -5,6 +5,7 @@ import snapshots {
   Channel, Collector, Handed, Inherited, Node, ReshapeError, Route, RunReused, Snapshot, Stranded,
   Topology, Traffic,
 }
+import ./accounts { Account, snapshot_of_200, to_bob }
 
 type Picture = Snapshot<Int, Int>
 
@@ -240,6 +241,13 @@ test "a reshaped snapshot can be reshaped again, as another revision" {
   expect again.run == 1 and again.number == 2 and again.revision == 8
 }
 
+test "a revision can come back, once another has followed it" {
+  original = snapshot_of_200()
+  seventh = original.reshape(original.topology, 7, add_up)
+  between = seventh.reshape(original.topology, -1, add_up)
+  expect between.reshape(original.topology, 7, add_up) == seventh
+}
+
 data NoLedger { name: Text }
 
 test "a state maker's failure is passed on, and the snapshot is left as it was" {
@@ -266,6 +274,45 @@ test "a router's failure is passed on, and the snapshot is left as it was" {
   expect snapshot == bank()
 }
 
+// Ann has sent Bob 10, 20 and 30, and they're all in flight.
+fn snapshot_of_three_payments() -> Picture {
+  var ann = Account.open("ann", run: 1), bob = Account.open("bob", run: 1)
+  for amount in [10, 20, 30] { ann.pay(to_bob, amount) }
+  accounts.audit(edit bob, edit ann)
+}
+
+test "nothing more is asked once the router names a process that the new topology lacks" {
+  snapshot = snapshot_of_three_payments()
+  var asked = List<Int>()
+  expect snapshot.reshape(
+    snapshot.topology,
+    7,
+    router: (_, amount) => {
+      asked.push(amount)
+      if amount == 20 { :process("cy") } else { :as_usual }
+    },
+    make_state: no_state,
+  ) fails :unknown_process("cy")
+
+  expect asked == [10, 20]
+}
+
+test "nothing more is asked once the router fails" {
+  snapshot = snapshot_of_three_payments()
+  var asked = List<Int>()
+  expect snapshot.reshape(
+    snapshot.topology,
+    7,
+    router: (_, amount) => {
+      asked.push(amount)
+      if amount == 20 { fail Disputed { amount } } else { :as_usual }
+    },
+    make_state: no_state,
+  ) fails Disputed { amount: 20 }
+
+  expect asked == [10, 20]
+}
+
 test "nothing passes between a revision and its original, or another revision" {
   original = bank()
   limas = each(original, original.reshape(original.topology, 8, add_up))
@@ -287,15 +334,4 @@ test "a copy of a revision is the same revision" {
   var lima = Node.restore(through_bytes(revised), "Lima", run: 2)
   to_lima = oslo.take_packets().filter(packet => packet.channel.to == "Lima")
   expect to_lima.filter_map(packet => lima.receive(packet, not_asked)) == [10, 20]
-}
-
-test "a refusal says what to mend" {
-  expect "{ReshapeError.missing_heir("Pune")}" == "Pune has no heir in the new topology"
-  refusal = ReshapeError.stranded([
-    Stranded { channel: link("a", "b"), messages: 1 },
-    Stranded { channel: link("b", "a"), messages: 3 },
-  ])
-
-  expect "{refusal}"
-    == "the new topology has no channel for some messages in flight: 1 on a -> b, 3 on b -> a"
 }

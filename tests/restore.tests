@@ -1,4 +1,5 @@
-import snapshots { Channel, Collector, Node, RunReused, Snapshot, Topology }
+import snapshots { Channel, Collector, Node, RunReused, Snapshot, Topology, Traffic }
+import ./accounts { Account, audit, to_bob }
 
 const ab = Channel { from: "a", to: "b" }
 const ba = Channel { from: "b", to: "a" }
@@ -29,6 +30,27 @@ test "restored nodes deliver what was in flight ahead of anything new" {
   expect a.take_packets().filter_map(packet => b.receive(packet, () => 0)) == ["one", "two", "new"]
   expect b.take_packets().filter_map(packet => a.receive(packet, () => 0)) == ["three"]
   expect a.start_snapshot(0) == 1
+}
+
+test "a message that's still in flight at a second crash is delivered once" {
+  var ann = Account.open("ann", run: 1), bob = Account.open("bob", run: 1)
+  ann.node.abandon_through(5)
+  bob.node.abandon_through(5)
+  ann.pay(to_bob, 10)
+  first = audit(edit bob, edit ann)
+  expect first.number == 6 and first.to_reinject() == [(to_bob, 10)]
+
+  ann = Account.restore(first, "ann", run: 2)
+  bob = Account.restore(first, "bob", run: 2)
+  expect ann.node.recorded == 0
+  second = audit(edit bob, edit ann)
+  expect second.run == 2 and second.number == 1
+  expect second.channels[to_bob] == Traffic<Int> { sent: 1, received: 0, in_flight: [10] }
+
+  ann = Account.restore(second, "ann", run: 3)
+  bob = Account.restore(second, "bob", run: 3)
+  expect ann.node.take_back(to_bob) is none
+  expect bob.hear_from(edit ann) == [10]
 }
 
 test "a restore needs a process of the snapshot, and a new run" {
