@@ -2,7 +2,9 @@
 // would hold of nodes that dropped or refused messages, and this one says that they all arrive.
 // Nothing here is part of the package that users import.
 import ./node { Node }
-import ./outbox { is_without, moved_up, newest_message }
+import ./packet_lists {
+  is_without, newest_message, only_on, seen_on_own_channel, unseen_on_other_channel,
+}
 import ./proved { Counts, Origin }
 import ./topology { Channel }
 import ./wire { Packet, Run, SnapshotId }
@@ -247,7 +249,7 @@ proof fn markers_follow_on(line: Line, before: Node<Counts, Int>, node: Node<Cou
   require identical(node.sent, before.sent) and node.has_queued_markers_since(before)
   claim line.explains_sender(node)
 
-  added = node.packets()[before.packets().size..].filter(packet => packet.channel == line.channel)
+  added = only_on(line.channel, node.packets()[before.packets().size..])
   more_markers(line, line.wire + before.packets_on(line.channel), added)
 }
 
@@ -264,52 +266,6 @@ proof fn more_markers(line: Line, packets: [Packet<Int>], markers: [Packet<Int>]
   claim line.explains_packets(packets + markers)
   claim turn_after(packets + markers, packets.size + markers.size)
     == (turn.0, turn.1 + markers.size)
-}
-
-// Taking a message back leaves each other channel's packets as they were.
-proof fn unseen_on_other_channel(
-  packets: [Packet<Int>],
-  before: [Packet<Int>],
-  at: Int,
-  channel: Channel,
-) {
-  require is_without(packets, before, at) and before[at].channel != channel
-  claim identical(only_on(channel, packets), only_on(channel, before))
-
-  moved_up_on(channel, before[at + 1..], before[at])
-}
-
-// On its own channel, only markers were behind it.
-proof fn seen_on_own_channel(
-  packets: [Packet<Int>],
-  before: [Packet<Int>],
-  at: Int,
-  channel: Channel,
-) {
-  require is_without(packets, before, at) and newest_message(before, channel) == at
-
-  spec rank = only_on(channel, before[..at]).size
-  claim is_without(only_on(channel, packets), only_on(channel, before), rank)
-  claim identical(only_on(channel, before)[rank], before[at])
-  claim every packet in only_on(channel, before)[rank + 1..] { packet.body is :marker }
-
-  moved_up_on(channel, before[at + 1..], before[at])
-  prove identical(before, before[..at] + [before[at]] + before[at + 1..])
-  prove identical(
-    only_on(channel, before),
-    only_on(channel, before[..at]) + [before[at]] + only_on(channel, before[at + 1..]),
-  )
-}
-
-spec fn only_on(channel: Channel, packets: [Packet<Int>]) -> [Packet<Int>] {
-  packets.filter(packet => packet.channel == channel)
-}
-
-proof fn moved_up_on(channel: Channel, packets: [Packet<Int>], removed: Packet<Int>) {
-  claim identical(
-    only_on(channel, packets.map(later => moved_up(later, removed))),
-    only_on(channel, packets).map(later => moved_up(later, removed)),
-  )
 }
 
 // Without their last message, a channel's packets still follow on from each other.

@@ -1,6 +1,10 @@
 // Wraps the channels of one process. It does no input or output, and never waits.
 import ./inlet { Inlet }
-import ./outbox { Outbox, is_without, newest_message }
+import ./outbox { Outbox }
+import ./packet_lists {
+  is_in_marker_order, is_numbered_up_to, is_without, newest_message, no_gap_is_left, only_on,
+  only_one_on,
+}
 import ./snapshot { Snapshot }
 import ./topology { Channel, Topology, TopologyError }
 import ./wire {
@@ -568,7 +572,7 @@ spec fn Node.has_only_reinjected(self, snapshot: Snapshot<State, Message>) -> Bo
 }
 
 internal spec fn Node.packets_on(self, channel: Channel) -> [Packet<Message>] {
-  @packets().filter(packet => packet.channel == channel)
+  only_on(channel, @packets())
 }
 
 spec fn Node.has_sent(self, packet: Packet<Message>) -> Bool {
@@ -576,24 +580,6 @@ spec fn Node.has_sent(self, packet: Packet<Message>) -> Bool {
     and packet.position.markers <= @marked
     and @sent.get(packet.channel) is some(count)
     and (packet.body is :marker or packet.position.messages < count)
-}
-
-spec fn is_in_marker_order<Message>(packets: [Packet<Message>]) -> Bool {
-  opaque
-  every j in 0..packets.size {
-    every i in 0..j { packets[i].position.markers <= packets[j].position.markers }
-  }
-}
-
-// Whether the channel's messages among these are the last of its first `count`, in order.
-spec fn is_numbered_up_to<Message>(
-  packets: [Packet<Message>],
-  channel: Channel,
-  count: Int,
-) -> Bool {
-  opaque
-  messages = packets.filter(packet => packet.is_message_on(channel))
-  every at, packet in messages { packet.position.messages == count - messages.size + at }
 }
 
 // Whether a restore put this message back, or a snapshot that may complete has counted it as sent.
@@ -646,7 +632,7 @@ internal spec fn Node.has_queued_markers_since(self, before: Node<State, Message
         and before.marked <= packet.position.markers < @marked
     })
     and every channel, count in @sent {
-      added = @packets()[before.packets().size..].filter(packet => packet.channel == channel)
+      added = only_on(channel, @packets()[before.packets().size..])
       added.size == @marked - before.marked and every at, packet in added {
         packet.body is :marker and packet.is_at(@run, channel, count, before.marked + at)
       }
@@ -694,7 +680,7 @@ proof fn one_more_round<State: Owned, Message: Owned + Copy>(
 
   round = node.packets()[before.packets().size..]
   prove every channel, count in node.sent {
-    on_channel = round.filter(packet => packet.channel == channel)
+    on_channel = only_on(channel, round)
     on_channel.size == 1
       and on_channel[0].body is :marker
       and on_channel[0].is_at(node.run, channel, count, before.marked)
@@ -703,51 +689,4 @@ proof fn one_more_round<State: Owned, Message: Owned + Copy>(
       only_one_on(channel, round, at)
     }
   }
-}
-
-proof fn only_one_on<Message>(channel: Channel, packets: [Packet<Message>], at: Int) {
-  require 0 <= at < packets.size
-  require every i, packet in packets { (packet.channel == channel) == (i == at) }
-  claim identical(packets.filter(packet => packet.channel == channel), [packets[at]])
-}
-
-// Taking back one channel's newest message leaves no gap in any channel's numbering.
-proof fn no_gap_is_left<Message>(
-  packets: [Packet<Message>],
-  before: [Packet<Message>],
-  at: Int,
-  channel: Channel,
-  count: Int,
-) {
-  require is_without(packets, before, at) and newest_message(before, before[at].channel) == at
-  require is_numbered_up_to(before, channel, count)
-  claim if before[at].channel == channel {
-    before[at].position.messages == count - 1 and is_numbered_up_to(packets, channel, count - 1)
-  } else {
-    is_numbered_up_to(packets, channel, count)
-  }
-
-  ahead = before[..at].filter(packet => packet.is_message_on(channel))
-  behind = before[at + 1..].filter(packet => packet.is_message_on(channel))
-  same_messages(packets[at..], before[at + 1..], channel)
-  prove identical(
-    before.filter(packet => packet.is_message_on(channel)),
-    ahead + if before[at].channel == channel { [before[at]] } else { behind },
-  )
-}
-
-proof fn same_messages<Message>(
-  packets: [Packet<Message>],
-  others: [Packet<Message>],
-  channel: Channel,
-) {
-  require packets.size == others.size and every i, packet in packets {
-    identical(packet, others[i])
-      or not (packet.is_message_on(channel) or others[i].is_message_on(channel))
-  }
-
-  claim identical(
-    packets.filter(packet => packet.is_message_on(channel)),
-    others.filter(packet => packet.is_message_on(channel)),
-  )
 }

@@ -1,5 +1,6 @@
 // The packets that are waiting to leave a node, on all of its channels. A message can be taken back
 // without searching or moving the other channels' packets.
+import ./packet_lists { is_without, moved_up, newest_message }
 import ./topology { Channel }
 import ./wire { Packet, Position }
 
@@ -143,31 +144,8 @@ pub spec fn Outbox.packets(self) -> [Packet<Message>] {
   filled(@slots) + @recent
 }
 
-// Whether these are the earlier packets less one. Those behind it on its channel now count only the
-// messages ahead of it.
-pub spec fn is_without<Message>(
-  packets: [Packet<Message>],
-  before: [Packet<Message>],
-  at: Int,
-) -> Bool {
-  0 <= at < before.size
-    and identical(
-      packets,
-      before[..at] + before[at + 1..].map(later => moved_up(later, before[at])),
-    )
-}
-
-pub spec fn moved_up<Message>(later: Packet<Message>, removed: Packet<Message>) -> Packet<Message> {
-  if later.channel != removed.channel { return later }
-  Packet { ..later, position: Position { ..later.position, messages: removed.position.messages } }
-}
-
 spec fn filled<Message>(slots: [Packet<Message>?]) -> [Packet<Message>] {
   slots.flat_map(slot => if slot is some(packet) { [packet] } else { [] })
-}
-
-pub spec fn newest_message<Message>(packets: [Packet<Message>], channel: Channel) -> Int? {
-  packets.find_last_where(packet => packet.is_message_on(channel))
 }
 
 spec fn has_message<Message>(slot: Packet<Message>?, channel: Channel) -> Bool {
