@@ -359,7 +359,7 @@ pub fn Node.receive<State: Owned, Message: Owned + Copy, E>(
       message
     }
     :marker if position.markers < @abandoned => {
-      if position.markers == @marked { @skip_snapshot() }
+      if position.markers == @marked { @make_cut() }
       @inlets[channel].skip_marker()
       proof if is_first { one_more_round(before, before, self) }
       none
@@ -380,8 +380,7 @@ pub fn Node.receive<State: Owned, Message: Owned + Copy, E>(
 // channel, since the other nodes may not have given it up.
 pub fn Node.start_snapshot(edit self, take state: State) -> ignorable SnapshotNumber {
   claim result == @recorded and @recorded == max(old @recorded, @abandoned) + 1
-  claim @marked == @recorded and @abandoned == old @abandoned
-  claim @name == old @name and @run == old @run and identical(@sent, old @sent)
+  claim @marked == @recorded and identical(@sent, old @sent)
 
   // Each outgoing channel gets the markers that it hasn't had, behind all that was sent on it.
   claim @has_queued_markers_since(old self)
@@ -402,26 +401,23 @@ pub fn Node.start_snapshot(edit self, take state: State) -> ignorable SnapshotNu
     decreases @abandoned - @marked
 
     spec before = self
-    @skip_snapshot()
+    @make_cut()
     proof one_more_round(old self, before, self)
   }
 
   spec skipped = self
-  @outbox.append(@next_markers())
-  @marked += 1
+  @make_cut()
 
   var received = Map<Channel, Size>()
-  for channel, edit inlet in @inlets {
+  for channel, inlet in @inlets {
     invariant every other, _ in received { (old @inlets).has(other) }
     invariant every other, was in old @inlets {
       _rest.has(other) or received.get(other) == was.next.messages
     }
 
     received[channel] = inlet.next.messages
-    inlet.start_recording()
   }
 
-  @recorded = @marked
   report = ProcessReport { name: @name, state, sent: @sent, received }
   @pieces.push(Piece {
     run: @run,
@@ -504,21 +500,25 @@ fn Node.newest_viable(self) -> Size {
   if @recorded > @abandoned { @recorded } else { @abandoned_too_late }
 }
 
-// Sends the next snapshot's markers without recording it.
-fn Node.skip_snapshot(edit self) {
-  proved require @marked < @abandoned
-  claim identical(self, Node { ..old self, marked: @marked, outbox: @outbox })
+// Makes the next snapshot's cut. Each outgoing channel gets a marker, and each incoming one starts
+// a recording, unless the snapshot has been given up.
+fn Node.make_cut(edit self) {
   claim @marked == old @marked + 1 and @has_queued_one_marker_each(old self)
+  claim if @marked <= @abandoned {
+    identical(self, Node { ..old self, marked: @marked, outbox: @outbox })
+  }
 
-  @outbox.append(@next_markers())
-  @marked += 1
-}
-
-fn Node.next_markers(self) -> List<Packet<Message>> {
-  @sent.map((channel, count) => {
+  markers = @sent.map((channel, count) => {
     position = Position { messages: count, markers: @marked }
-    Packet { run: @run, restored_from: @restored_from, channel, position, body: :marker }
+    Packet<Message> { run: @run, restored_from: @restored_from, channel, position, body: :marker }
   })
+
+  @outbox.append(markers)
+  @marked += 1
+  if @marked <= @abandoned { return }
+
+  @recorded = @marked
+  for _, edit inlet in @inlets { inlet.start_recording() }
 }
 
 fn check_turn(channel: Channel, position: Position, expected: Position) fails ChannelError {
