@@ -52,11 +52,13 @@ pub unique type Node<State: Owned, Message: Owned + Copy> {
   // This snapshot and all older ones have been given up.
   internal readonly abandoned: Size = 0,
   // The newest of those whose pieces had all been made by then, so that it may still complete.
+  // It's kept for take_back, which has to leave the messages that this snapshot counted as sent.
   internal readonly abandoned_too_late: Size = 0,
   // How many markers each outgoing channel has been sent.
   internal readonly marked: Size = 0,
   internal readonly sent: Map<Channel, Size>,
-  // How many of each channel's first messages were put back by a restore.
+  // How many of each channel's first messages were put back by a restore. It's kept for take_back,
+  // which has to leave those to be delivered.
   internal readonly reinjected: Map<Channel, Size> = Map(),
   internal readonly inlets: Map<Channel, Inlet<Message>>,
   internal readonly outbox: Outbox<Message> = Outbox.new(),
