@@ -1,19 +1,14 @@
-import ./node { Node }
 import ./snapshot { Traffic }
-
-const ab = Channel { from: "a", to: "b" }
-const ba = Channel { from: "b", to: "a" }
-
-fn pair() -> Topology { Topology.mesh(["a", "b"]) }
+import /tests/helpers { ab, ba, carry, new_node, pair }
 
 // Takes some snapshots, and returns the pieces of each. In every one, a's state is the snapshot's
 // number, b's is 0, and `crossing` is on its way from b to a.
 fn pieces_of(topology: Topology, count: Size, crossing: [Str]) -> List<List<Piece<Int, Text>>> {
-  var a = Node<Int, Text>.new(topology, "a", 1), b = Node<Int, Text>.new(topology, "b", 1)
+  var a = new_node<Text>("a", topology), b = new_node<Text>("b", topology)
   for word in crossing { b.send(ba, word) }
   for number in 1..=count { a.start_snapshot(number) }
-  for packet in a.take_packets() { _ = b.receive(packet, () => 0) }
-  for packet in b.take_packets() { _ = a.receive(packet, () => 0) }
+  carry(edit a, edit b)
+  carry(edit b, edit a)
   pieces = a.take_pieces() + b.take_pieces()
   List.filled_by(count, i => pieces.filter(piece => piece.number == i + 1))
 }
@@ -116,7 +111,7 @@ fn pieces_given(
   for_b: Topology,
   for_collector: Topology,
 ) -> List<Piece<Int, Text>> {
-  var a = Node<Int, Text>.new(for_a, "a", 1), b = Node<Int, Text>.new(for_b, "b", 1)
+  var a = new_node<Text>("a", for_a), b = new_node<Text>("b", for_b)
   a.start_snapshot(0)
   b.start_snapshot(0)
   var pieces = a.take_pieces() + b.take_pieces()
@@ -147,7 +142,7 @@ test "a channel is a mismatch unless the collector and both of its ends know of 
 
 test "a process with no channels is a whole system" {
   alone = Topology(["a"], [])
-  var a = Node<Int, Text>.new(alone, "a", 1), collector = Collector<Int, Text>.new(alone, 1)
+  var a = new_node<Text>("a", alone), collector = Collector<Int, Text>.new(alone, 1)
   a.start_snapshot(5)
   expect add_all(edit collector, a.take_pieces()).map(snapshot => snapshot.states["a"]) == [5]
 }
@@ -190,7 +185,7 @@ test "everything can be abandoned at once" {
 
 // If each call visited the whole backlog, this would run past a test's time limit.
 test "a long backlog can be abandoned one snapshot at a time" {
-  var a = Node<Int, Text>.new(pair(), "a", 1), collector = Collector<Int, Text>.new(pair(), 1)
+  var a = new_node<Text>("a"), collector = Collector<Int, Text>.new(pair(), 1)
   for _ in 0..100_000 { a.start_snapshot(0) }
   expect add_all(edit collector, a.take_pieces()).is_empty()
   for number in 1..100_000 { collector.abandon_through(number) }
@@ -198,7 +193,7 @@ test "a long backlog can be abandoned one snapshot at a time" {
 }
 
 test "abandoning through a new node's last snapshot does nothing" {
-  var a = Node<Int, Text>.new(pair(), "a", 1), collector = Collector<Int, Text>.new(pair(), 1)
+  var a = new_node<Text>("a"), collector = Collector<Int, Text>.new(pair(), 1)
   collector.abandon_through(a.recorded)
   expect collector.progress(a.recorded) == :closed
   expect add_all(edit collector, four_pieces()).map(snapshot => snapshot.number) == [1]

@@ -1,13 +1,10 @@
-import ./topology { Topology }
 import ./wire { Position }
-
-const ab = Channel { from: "a", to: "b" }
-const ba = Channel { from: "b", to: "a" }
+import /tests/helpers { ab, ba, pair }
 
 // A system that never sent anything would satisfy the theorem too, so this shows one that does.
 test "the theorem's channel carries messages among markers" {
   marker = Packet<Int> { run: 1, channel: ba, position: Position {}, body: :marker }
-  line = run_channel(:fresh(Topology.mesh(["a", "b"])), 1, ab, [
+  line = run_channel(:fresh(pair()), 1, ab, [
     :act(:sender, :send(ab, 10)),
     :act(:sender, :receive_other(marker)),
     :act(:sender, :take_packets),
@@ -28,7 +25,7 @@ test "the theorem's channel carries messages among markers" {
 }
 
 test "the theorem's channel has messages taken back, even from behind a marker" {
-  line = run_channel(:fresh(Topology.mesh(["a", "b"])), 1, ab, [
+  line = run_channel(:fresh(pair()), 1, ab, [
     :act(:sender, :send(ab, 10)),
     :act(:sender, :send(ab, 20)),
     :act(:sender, :start),

@@ -1,14 +1,7 @@
-const ab = Channel { from: "a", to: "b" }
-const ba = Channel { from: "b", to: "a" }
-
-fn node(name: Str, run: Run = 1) -> Node<Int, Text> {
-  Node.new(Topology.mesh(["a", "b"]), name, run)
-}
-
-fn not_asked() -> Int { panic("the state was asked for when no snapshot needed it") }
+import /tests/helpers { ab, ba, carry, new_node, not_asked }
 
 test "messages pass through in order" {
-  var a = node("a"), b = node("b")
+  var a = new_node<Text>("a"), b = new_node<Text>("b")
   a.send(ab, "one")
   a.send(ab, "two")
   expect a.take_packets().filter_map(packet => b.receive(packet, not_asked)) == ["one", "two"]
@@ -16,8 +9,8 @@ test "messages pass through in order" {
 }
 
 test "a node only uses its own ends of its own channels" {
-  expect node("c") fails :unknown_process("c")
-  var a = node("a")
+  expect new_node<Text>("c") fails :unknown_process("c")
+  var a = new_node<Text>("a")
   expect a.send(ba, "hello") fails :unknown_channel(ba)
   expect a.send(Channel { ..ab, label: "other" }, "hello") fails :unknown_channel(_)
   a.send(ab, "hello")
@@ -26,7 +19,7 @@ test "a node only uses its own ends of its own channels" {
 }
 
 test "a packet that's out of turn is refused, and the channel carries on" {
-  var a = node("a"), b = node("b")
+  var a = new_node<Text>("a"), b = new_node<Text>("b")
   a.send(ab, "one")
   a.send(ab, "two")
   packets = a.take_packets()
@@ -37,15 +30,10 @@ test "a packet that's out of turn is refused, and the channel carries on" {
 }
 
 test "a packet from another run is refused" {
-  var a = node("a", run: 1), b = node("b", run: 2)
+  var a = new_node<Text>("a", run: 1), b = new_node<Text>("b", run: 2)
   a.send(ab, "stale")
   packets = a.take_packets()
   expect b.receive(packets[0], not_asked) fails :wrong_run(1)
-}
-
-// Carries all that one node has queued to the other, whose state is always 0.
-fn carry(edit from: Node<Int, Text>, edit to: Node<Int, Text>) -> List<Text> {
-  from.take_packets().filter_map(packet => to.receive(packet, () => 0))
 }
 
 fn take_summaries(edit reporter: Node<Int, Text>) -> List<Text> {
@@ -56,7 +44,7 @@ fn take_summaries(edit reporter: Node<Int, Text>) -> List<Text> {
 }
 
 test "a channel is recorded from the cut until its marker" {
-  var a = node("a"), b = node("b")
+  var a = new_node<Text>("a"), b = new_node<Text>("b")
   b.send(ba, "before")
   expect carry(edit b, edit a) == ["before"]
   b.send(ba, "crossing")
@@ -73,10 +61,10 @@ test "a channel is recorded from the cut until its marker" {
 }
 
 test "a process reports how much it had sent and received" {
-  var a = node("a"), b = node("b")
+  var a = new_node<Text>("a"), b = new_node<Text>("b")
   for word in ["one", "two"] { a.send(ab, word) }
   b.send(ba, "three")
-  _ = carry(edit b, edit a)
+  carry(edit b, edit a)
   a.start_snapshot(7)
   sent = Map.of_pairs([(ab, Size(2))])
   received = Map.of_pairs([(ba, Size(1))])
@@ -85,10 +73,10 @@ test "a process reports how much it had sent and received" {
 }
 
 test "overlapping snapshots each get their own stretch of a channel" {
-  var a = node("a"), b = node("b")
+  var a = new_node<Text>("a"), b = new_node<Text>("b")
   a.start_snapshot(1)
   b.send(ba, "first")
-  _ = carry(edit b, edit a)
+  carry(edit b, edit a)
   a.start_snapshot(2)
   b.send(ba, "both")
   b.start_snapshot(0)
@@ -100,7 +88,7 @@ test "overlapping snapshots each get their own stretch of a channel" {
 }
 
 test "a message can't overtake a marker, nor a marker a message" {
-  var a = node("a"), b = node("b")
+  var a = new_node<Text>("a"), b = new_node<Text>("b")
   a.send(ab, "before")
   a.start_snapshot(0)
   a.send(ab, "after")
@@ -117,7 +105,7 @@ test "what's queued stays queued, whatever else the node does" {
   label = each("", "urgent")
   (out, back) = (Channel { ..ab, label }, Channel { ..ba, label })
   topology = Topology(["a", "b"], [out, back])
-  var a = Node<Int, Text>.new(topology, "a", 1), b = Node<Int, Text>.new(topology, "b", 1)
+  var a = new_node<Text>("a", topology), b = new_node<Text>("b", topology)
   a.send(out, "one")
   a.start_snapshot(7)
   a.send(out, "two")
@@ -139,7 +127,7 @@ data Busy {}
 fn busy() -> Int { fail Busy {} }
 
 test "a marker can be given again if the state couldn't be had" {
-  var a = node("a"), b = node("b")
+  var a = new_node<Text>("a"), b = new_node<Text>("b")
   a.start_snapshot(0)
   packets = a.take_packets()
   expect b.receive(packets[0], busy) fails Busy {}
@@ -151,9 +139,9 @@ test "a marker can be given again if the state couldn't be had" {
 test "a copy counts once, from the cut until the last marker that it's waiting for" {
   other = Channel { ..ab, label: "other" }
   topology = Topology(["a", "b"], [ab, other])
-  var a = Node<Int, Text>.new(topology, "a", 1), b = Node<Int, Text>.new(topology, "b", 1)
+  var a = new_node<Text>("a", topology), b = new_node<Text>("b", topology)
   a.send(ab, "before")
-  _ = carry(edit a, edit b)
+  carry(edit a, edit b)
   b.start_snapshot(0)
   b.start_snapshot(0)
   expect b.copies_held() == 0
@@ -161,12 +149,12 @@ test "a copy counts once, from the cut until the last marker that it's waiting f
   a.send(ab, "one")
   a.send(other, "two")
   expect a.copies_held() == 0
-  _ = carry(edit a, edit b)
+  carry(edit a, edit b)
   expect b.copies_held() == 2
 
   for still_held in [2, 0] {
     a.start_snapshot(0)
-    _ = carry(edit a, edit b)
+    carry(edit a, edit b)
     expect b.copies_held() == still_held
   }
 }

@@ -1,4 +1,4 @@
-fn link(from: Str, to: Str) -> Channel { Channel { from, to } }
+import /tests/helpers { link }
 
 test "a mesh joins each process to every other" {
   expect Topology.mesh(["a", "b"]).channels.keys() == [link("a", "b"), link("b", "a")]

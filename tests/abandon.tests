@@ -1,14 +1,7 @@
 import snapshots { Channel, Collector, Missing, Node, Topology, Traffic }
-
-const ab = Channel { from: "a", to: "b" }
+import ./helpers { ab, new_node, new_nodes, not_asked }
 
 fn pipeline() -> Topology { Topology(["a", "b"], [ab]) }
-
-fn node(name: Str, topology: Topology = pipeline()) -> Node<Int, Int> {
-  Node.new(topology, name, 1)
-}
-
-fn not_asked() -> Int { panic("the state was asked for when no snapshot needed it") }
 
 // Sends one message down the pipeline, and expects it to come straight out.
 fn pass(edit a: Node<Int, Int>, edit b: Node<Int, Int>, message: Int) {
@@ -18,7 +11,8 @@ fn pass(edit a: Node<Int, Int>, edit b: Node<Int, Int>, message: Int) {
 
 test "a node that gives up a snapshot stops keeping messages for it" {
   set_time_limit(120s)
-  var a = node("a"), b = node("b"), collector = Collector<Int, Int>.new(pipeline(), 1)
+  var a = new_node<Int>("a", pipeline()), b = new_node<Int>("b", pipeline())
+  var collector = Collector<Int, Int>.new(pipeline(), 1)
   expect b.start_snapshot(7) == 1
   for message in 1..=3 { pass(edit a, edit b, message) }
   expect b.copies_held() == 3
@@ -41,7 +35,8 @@ test "a node that gives up a snapshot stops keeping messages for it" {
 }
 
 test "giving up an older snapshot leaves a newer one all that it needs" {
-  var a = node("a"), b = node("b"), collector = Collector<Int, Int>.new(pipeline(), 1)
+  var a = new_node<Int>("a", pipeline()), b = new_node<Int>("b", pipeline())
+  var collector = Collector<Int, Int>.new(pipeline(), 1)
   b.start_snapshot(0)
   for message in [10, 20] { pass(edit a, edit b, message) }
   b.start_snapshot(0)
@@ -73,8 +68,7 @@ type Ring {
 fn Ring.new() -> Ring {
   channels = [ab, Channel { from: "b", to: "c" }, Channel { from: "c", to: "a" }]
   topology = Topology(["a", "b", "c"], channels)
-  nodes = Map.of(topology.processes.keys(), name => (copy name, node(name, topology)))
-  Ring { nodes, collector: Collector.new(topology, 1) }
+  Ring { nodes: new_nodes(topology), collector: Collector.new(topology, 1) }
 }
 
 // Two laps take a marker all the way around from wherever it starts.
@@ -110,7 +104,7 @@ test "a node passes on the markers of snapshots that it gave up before they bega
 }
 
 test "giving up queues nothing, and leaves what's queued alone" {
-  var told = node("a"), untold = node("a")
+  var told = new_node<Int>("a", pipeline()), untold = new_node<Int>("a", pipeline())
   told.send(ab, 10)
   untold.send(ab, 10)
   told.start_snapshot(7)

@@ -7,8 +7,6 @@ pub const to_bob = Channel { from: "ann", to: "bob" }
 
 pub fn bank() -> Topology { Topology.mesh(["ann", "bob"]) }
 
-pub fn not_asked() -> Int { panic("the state was asked for when no snapshot needed it") }
-
 pub type Account { pub balance: Int, pub node: Node<Int, Int> }
 
 pub fn Account.open(name: Str, run: Int) -> Account {

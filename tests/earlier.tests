@@ -4,8 +4,7 @@ import bytes { Bytes }
 import codec
 import json { Json }
 import snapshots { Channel, Collector, Node, Packet, Piece, Snapshot, Topology }
-
-const own = Channel { from: "a", to: "a" }
+import ./helpers { carry_to_self, own }
 
 fn read_either<T: Json + Bytes<bytes.Anywhere> + Owned>(as_json: Str, as_hex: Str) -> T {
   if each(true, false) { return json.decode<T>(as_json) }
@@ -83,7 +82,7 @@ test "an old packet is refused by a restored node of its run" {
   topology = Topology(["a"], [own])
   var first = Node<Int, Int>.new(topology, "a", 1), collector = Collector<Int, Int>.new(topology, 1)
   first.start_snapshot(100)
-  for packet in first.take_packets() { _ = first.receive(packet, () => 0) }
+  carry_to_self(edit first)
   snapshot = first.take_pieces().filter_map(piece => collector.add(piece))[0]
 
   var node = Node.restore(snapshot, "a", run: 2)
@@ -97,7 +96,7 @@ test "old pieces make the old snapshot, which can be restored" {
   expect collector.add(old_channel_piece()) == snapshot and snapshot.states["a"] == 70
 
   var node = Node.restore(snapshot, "a", run: 3)
-  expect node.take_packets().filter_map(packet => node.receive(packet, () => 0)) == [30]
+  expect carry_to_self(edit node) == [30]
 }
 
 test "an old snapshot has no revision, and nor do the old packets of a node restored from it" {
@@ -144,7 +143,7 @@ fn only_bob_talks() -> Topology {
 
 fn first_pieces(take node: Node<Int, Int>) -> List<Piece<Int, Int>> {
   node.start_snapshot(100)
-  for packet in node.take_packets() { _ = node.receive(packet, () => 0) }
+  carry_to_self(edit node)
   node.take_pieces()
 }
 

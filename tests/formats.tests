@@ -1,11 +1,10 @@
 import bytes { Bytes }
 import json { Json }
-import snapshots { Channel, Collector, Node, Packet, Piece, Snapshot, SnapshotId, Topology }
+import snapshots { Collector, Node, Snapshot, SnapshotId, Topology }
+import ./helpers { own }
 
 data Shop is Json, Bytes { stock: Int }
 data Order is Json, Bytes { count: Int }
-
-const own = Channel { from: "a", to: "a" }
 
 type Format = as_json | as_bytes
 

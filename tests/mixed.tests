@@ -1,7 +1,8 @@
 // Restores Ann and Bob from snapshots that may not be the same.
 import json
 import snapshots { ChannelReport, Collector, Missing, Node, Piece, Snapshot, Topology }
-import ./accounts { Account, audit, bank, not_asked, snapshot_of_200, to_ann, to_bob }
+import ./accounts { Account, audit, bank, snapshot_of_200, to_ann, to_bob }
+import ./helpers { not_asked }
 
 // In the first, $30 is on its way from Bob to Ann. In the second, it has arrived.
 fn two_snapshots(run: Int = 1) -> (Snapshot<Int, Int>, Snapshot<Int, Int>) {

@@ -6,12 +6,9 @@ import snapshots {
   Topology, Traffic,
 }
 import ./accounts { Account, snapshot_of_200, to_bob }
+import ./helpers { link, new_nodes, not_asked }
 
 type Picture = Snapshot<Int, Int>
-
-fn link(from: Str, to: Str) -> Channel { Channel { from, to } }
-
-fn not_asked() -> Int { panic("a state was asked for when none was needed") }
 
 // Each node starts a snapshot before any more is delivered, so all that's queued is in flight.
 fn audit(topology: Topology, edit nodes: Map<Text, Node<Int, Int>>, balances: [Int]) -> Picture {
@@ -25,10 +22,6 @@ fn audit(topology: Topology, edit nodes: Map<Text, Node<Int, Int>>, balances: [I
 
   var collector = Collector<Int, Int>.new(topology, nodes[names[0]].run)
   names.flat_map(name => nodes[name].take_pieces()).filter_map(piece => collector.add(piece))[0]
-}
-
-fn new_nodes(topology: Topology) -> Map<Text, Node<Int, Int>> {
-  Map.of(topology.processes.keys(), name => (copy name, Node<Int, Int>.new(topology, name, 1)))
 }
 
 fn bank() -> Picture {

@@ -1,19 +1,17 @@
-import snapshots { Channel, Collector, Node, RunReused, Snapshot, Topology, Traffic }
+import snapshots { Collector, Node, RunReused, Snapshot, Topology, Traffic }
 import ./accounts { Account, audit, to_bob }
-
-const ab = Channel { from: "a", to: "b" }
-const ba = Channel { from: "b", to: "a" }
+import ./helpers { ab, ba, carry, new_node }
 
 // Both processes start the snapshot with their messages still on the way.
 fn busy_snapshot() -> Snapshot<Int, Text> {
   topology = Topology.mesh(["a", "b"])
-  var a = Node<Int, Text>.new(topology, "a", 1), b = Node<Int, Text>.new(topology, "b", 1)
+  var a = new_node<Text>("a", topology), b = new_node<Text>("b", topology)
   for word in ["one", "two"] { a.send(ab, word) }
   b.send(ba, "three")
   a.start_snapshot(10)
   b.start_snapshot(20)
-  for packet in a.take_packets() { _ = b.receive(packet, () => 0) }
-  for packet in b.take_packets() { _ = a.receive(packet, () => 0) }
+  carry(edit a, edit b)
+  carry(edit b, edit a)
 
   var collector = Collector<Int, Text>.new(topology, 1)
   (a.take_pieces() + b.take_pieces()).filter_map(piece => collector.add(piece))[0]
@@ -27,8 +25,8 @@ test "restored nodes deliver what was in flight ahead of anything new" {
   snapshot = busy_snapshot()
   var a = Node.restore(snapshot, "a", run: 2), b = Node.restore(snapshot, "b", run: 2)
   a.send(ab, "new")
-  expect a.take_packets().filter_map(packet => b.receive(packet, () => 0)) == ["one", "two", "new"]
-  expect b.take_packets().filter_map(packet => a.receive(packet, () => 0)) == ["three"]
+  expect carry(edit a, edit b) == ["one", "two", "new"]
+  expect carry(edit b, edit a) == ["three"]
   expect a.start_snapshot(0) == 1
 }
 

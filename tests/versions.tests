@@ -3,8 +3,9 @@
 import bytes { Bytes }
 import json { Json }
 import snapshots {
-  Channel, Collector, Node, Packet, Piece, Snapshot, Topology, decode_checked, encode_checked,
+  Collector, Node, Packet, Piece, Snapshot, Topology, decode_checked, encode_checked,
 }
+import ./helpers { own }
 
 data Dollars is Json, Bytes { amount: u32 }
 data Cents { amount: Int }
@@ -13,8 +14,6 @@ Cents is Json, Bytes {
   version = 2
   fn upgrade(take old: Dollars) -> Cents { Cents { amount: Int(old.amount) * 100 } }
 }
-
-const own = Channel { from: "a", to: "a" }
 
 test "a snapshot that was saved in dollars is restored in cents" {
   saved = """
