@@ -1,5 +1,5 @@
 import ./snapshot { Traffic }
-import /tests/helpers { ab, ba, carry, new_node, pair }
+import /tests/helpers { ab, add_all, ba, carry, new_node, pair }
 
 // Takes some snapshots, and returns the pieces of each. In every one, a's state is the snapshot's
 // number, b's is 0, and `crossing` is on its way from b to a.
@@ -16,13 +16,6 @@ fn pieces_of(topology: Topology, count: Size, crossing: [Str]) -> List<List<Piec
 // The order is a, b -> a, b, a -> b.
 fn four_pieces(crossing: [Str] = ["x", "y"]) -> List<Piece<Int, Text>> {
   pieces_of(pair(), 1, crossing)[0]
-}
-
-fn add_all(
-  edit collector: Collector<Int, Text>,
-  pieces: [Piece<Int, Text>],
-) -> List<Snapshot<Int, Text>> {
-  pieces.filter_map(piece => collector.add(piece))
 }
 
 test "whichever piece comes last is reported missing, and then completes the snapshot" {

@@ -1,5 +1,5 @@
 import snapshots { Channel, Collector, Missing, Node, Topology, Traffic }
-import ./helpers { ab, new_node, new_nodes, not_asked }
+import ./helpers { ab, add_all, new_node, new_nodes, not_asked, snapshot_from }
 
 fn pipeline() -> Topology { Topology(["a", "b"], [ab]) }
 
@@ -12,7 +12,6 @@ fn pass(edit a: Node<Int, Int>, edit b: Node<Int, Int>, message: Int) {
 test "a node that gives up a snapshot stops keeping messages for it" {
   set_time_limit(120s)
   var a = new_node<Int>("a", pipeline()), b = new_node<Int>("b", pipeline())
-  var collector = Collector<Int, Int>.new(pipeline(), 1)
   expect b.start_snapshot(7) == 1
   for message in 1..=3 { pass(edit a, edit b, message) }
   expect b.copies_held() == 3
@@ -25,7 +24,7 @@ test "a node that gives up a snapshot stops keeping messages for it" {
   expect a.start_snapshot(8) == 2
   for packet in a.take_packets() { expect b.receive(packet, () => 9) is none }
   pieces = a.take_pieces() + b.take_pieces()
-  [snapshot] = pieces.filter_map(piece => collector.add(piece)) else panic("one should complete")
+  snapshot = snapshot_from(pieces, pipeline())
   expect snapshot.number == 2 and snapshot.states.values() == [8, 9]
   expect snapshot.channels[ab]
     == Traffic<Int> { sent: 1_000_003, received: 1_000_003, in_flight: [] }
@@ -52,7 +51,7 @@ test "giving up an older snapshot leaves a newer one all that it needs" {
   expect b.copies_held() == 0
 
   pieces = a.take_pieces() + b.take_pieces()
-  [snapshot] = pieces.filter_map(piece => collector.add(piece)) else panic("one should complete")
+  [snapshot] = add_all(edit collector, pieces) else panic("one should complete")
   expect snapshot.number == 2
   expect snapshot.channels[ab] == Traffic<Int> { sent: 4, received: 2, in_flight: [30, 40] }
   expect collector.progress(1) == :waiting(Missing { processes: [], channels: [ab] })
@@ -84,9 +83,7 @@ fn Ring.carry_all(edit self) {
 
   for _, edit member in @nodes {
     expect member.take_packets().is_empty()
-    for piece in member.take_pieces() {
-      if @collector.add(piece) is some(snapshot) { @completed.push(snapshot.number) }
-    }
+    @completed.append(add_all(edit @collector, member.take_pieces()).map(done => done.number))
   }
 }
 

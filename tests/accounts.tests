@@ -1,6 +1,7 @@
 // Helpers for other tests. Ann and Bob have $200 between them. A state is a balance, and a message
 // is an amount.
-import snapshots { Channel, Collector, Node, Snapshot, Topology }
+import snapshots { Channel, Node, Snapshot, Topology }
+import ./helpers { snapshot_from }
 
 pub const to_ann = Channel { from: "bob", to: "ann" }
 pub const to_bob = Channel { from: "ann", to: "bob" }
@@ -35,10 +36,7 @@ pub fn audit(edit starter: Account, edit other: Account) -> Snapshot<Int, Int> {
   starter.node.start_snapshot(starter.balance)
   other.hear_from(edit starter)
   starter.hear_from(edit other)
-  var collector = Collector<Int, Int>.new(bank(), starter.node.run)
-  (starter.node.take_pieces() + other.node.take_pieces()).filter_map(
-    piece => collector.add(piece)
-  )[0]
+  snapshot_from(starter.node.take_pieces() + other.node.take_pieces(), bank(), starter.node.run)
 }
 
 // Number 1 of run 1, in which $10 is on its way from Ann to Bob.

@@ -1,8 +1,9 @@
 // Saves snapshots in the checked way, damages them, and reads them back.
 import bytes { Bytes }
 import codec
-import snapshots { Collector, Node, Snapshot, Topology, decode_checked, encode_checked }
+import snapshots { Snapshot, decode_checked, encode_checked }
 import ./accounts { Account, audit, bank, snapshot_of_200 }
+import ./helpers { lone_snapshot }
 
 type Audit = Snapshot<Int, Int>
 
@@ -73,10 +74,7 @@ data Folder is Bytes { inside: List<Folder> = [] }
 fn snapshot_of_folders(depth: Size) -> Snapshot<Folder, Int> {
   var folder = Folder {}
   for _ in 0..depth { folder = Folder { inside: [folder] } }
-  alone = Topology(["a"], [])
-  var node = Node<Folder, Int>.new(alone, "a", 1), collector = Collector<Folder, Int>.new(alone, 1)
-  node.start_snapshot(folder)
-  collector.add(node.take_pieces()[0]) else panic("incomplete")
+  lone_snapshot(folder)
 }
 
 test "a state that contains its own type is saved, unless it's too deep to read back" {

@@ -4,7 +4,7 @@ import bytes { Bytes }
 import codec
 import json { Json }
 import snapshots { Channel, Collector, Node, Packet, Piece, Snapshot, Topology }
-import ./helpers { carry_to_self, own }
+import ./helpers { carry_to_self, own, snapshot_from }
 
 fn read_either<T: Json + Bytes<bytes.Anywhere> + Owned>(as_json: Str, as_hex: Str) -> T {
   if each(true, false) { return json.decode<T>(as_json) }
@@ -80,10 +80,10 @@ test "an old packet is delivered by a new node of its run" {
 
 test "an old packet is refused by a restored node of its run" {
   topology = Topology(["a"], [own])
-  var first = Node<Int, Int>.new(topology, "a", 1), collector = Collector<Int, Int>.new(topology, 1)
+  var first = Node<Int, Int>.new(topology, "a", 1)
   first.start_snapshot(100)
   carry_to_self(edit first)
-  snapshot = first.take_pieces().filter_map(piece => collector.add(piece))[0]
+  snapshot = snapshot_from(first.take_pieces(), topology)
 
   var node = Node.restore(snapshot, "a", run: 2)
   expect node.receive(each(old_message(), old_marker()), () => 0) fails :mixed_restore(own)
@@ -152,10 +152,7 @@ fn new_pieces(name: Str, run: Int) -> List<Piece<Int, Int>> {
 }
 
 test "a new node's pieces, whether old or today's, don't join a restored node's" {
-  var earlier = Collector<Int, Int>.new(only_bob_talks(), 1)
-  snapshot =
-    (new_pieces("ann", 1) + new_pieces("bob", 1)).filter_map(piece => earlier.add(piece))[0]
-
+  snapshot = snapshot_from(new_pieces("ann", 1) + new_pieces("bob", 1), only_bob_talks())
   var collector = Collector<Int, Int>.new(only_bob_talks(), 2)
   expect collector.add(first_pieces(Node.restore(snapshot, "ann", run: 2))[0]) is none
   for piece in new_pieces("bob", 2) + bobs_old_pieces() {
@@ -164,7 +161,6 @@ test "a new node's pieces, whether old or today's, don't join a restored node's"
 }
 
 test "old pieces complete a snapshot with a new node's" {
-  var collector = Collector<Int, Int>.new(only_bob_talks(), 2)
-  complete = (new_pieces("ann", 2) + bobs_old_pieces()).filter_map(piece => collector.add(piece))
-  expect complete.size == 1 and complete[0].states.values() == [100, 100]
+  snapshot = snapshot_from(new_pieces("ann", 2) + bobs_old_pieces(), only_bob_talks(), run: 2)
+  expect snapshot.states.values() == [100, 100]
 }

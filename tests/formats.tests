@@ -1,7 +1,7 @@
 import bytes { Bytes }
 import json { Json }
-import snapshots { Collector, Node, Snapshot, SnapshotId, Topology }
-import ./helpers { own }
+import snapshots { Node, Snapshot, SnapshotId, Topology }
+import ./helpers { own, snapshot_from }
 
 data Shop is Json, Bytes { stock: Int }
 data Order is Json, Bytes { count: Int }
@@ -24,8 +24,7 @@ fn snapshot_through(format: Format) -> Snapshot<Shop, Order> {
     _ = node.receive(format.carry(packet), () => Shop { stock: 0 })
   }
 
-  var collector = Collector<Shop, Order>.new(topology, 1)
-  node.take_pieces().filter_map(piece => collector.add(format.carry(piece)))[0]
+  snapshot_from(node.take_pieces().map(piece => format.carry(piece)), topology)
 }
 
 test "packets, pieces and snapshots survive being written and read" {

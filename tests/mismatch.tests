@@ -1,6 +1,7 @@
 // Gives one collector the pieces of two systems that have the same run number.
 import snapshots { Collector, Mismatch, Piece }
 import ./accounts { Account, bank, to_bob }
+import ./helpers { add_all }
 
 // Bob starts a snapshot. Returns Ann's two pieces of it, and then his.
 fn next_pieces(edit ann: Account, edit bob: Account) -> List<Piece<Int, Int>> {
@@ -22,6 +23,6 @@ test "a mismatch closes its snapshot to the right pieces too, and the next one c
   expect collector.add(wrong[3]) fails Mismatch { channel: to_bob }
   for piece in [right[2], right[3]] { expect collector.add(piece) fails :closed(1) }
 
-  complete = next_pieces(edit ann, edit bob).filter_map(piece => collector.add(piece))
+  complete = add_all(edit collector, next_pieces(edit ann, edit bob))
   expect complete.map(snapshot => snapshot.number) == [2]
 }

@@ -2,11 +2,11 @@
 import bytes
 import json
 import snapshots {
-  Channel, Collector, Handed, Inherited, Node, ReshapeError, Route, RunReused, Snapshot, Stranded,
-  Topology, Traffic,
+  Channel, Handed, Inherited, Node, ReshapeError, Route, RunReused, Snapshot, Stranded, Topology,
+  Traffic,
 }
 import ./accounts { Account, snapshot_of_200, to_bob }
-import ./helpers { link, new_nodes, not_asked }
+import ./helpers { link, new_nodes, not_asked, snapshot_from }
 
 type Picture = Snapshot<Int, Int>
 
@@ -20,8 +20,7 @@ fn audit(topology: Topology, edit nodes: Map<Text, Node<Int, Int>>, balances: [I
     }
   }
 
-  var collector = Collector<Int, Int>.new(topology, nodes[names[0]].run)
-  names.flat_map(name => nodes[name].take_pieces()).filter_map(piece => collector.add(piece))[0]
+  snapshot_from(names.flat_map(name => nodes[name].take_pieces()), topology, nodes[names[0]].run)
 }
 
 fn bank() -> Picture {

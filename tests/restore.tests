@@ -1,20 +1,17 @@
-import snapshots { Collector, Node, RunReused, Snapshot, Topology, Traffic }
+import snapshots { Node, RunReused, Snapshot, Traffic }
 import ./accounts { Account, audit, to_bob }
-import ./helpers { ab, ba, carry, new_node }
+import ./helpers { ab, ba, carry, new_node, pair, snapshot_from }
 
 // Both processes start the snapshot with their messages still on the way.
 fn busy_snapshot() -> Snapshot<Int, Text> {
-  topology = Topology.mesh(["a", "b"])
-  var a = new_node<Text>("a", topology), b = new_node<Text>("b", topology)
+  var a = new_node<Text>("a"), b = new_node<Text>("b")
   for word in ["one", "two"] { a.send(ab, word) }
   b.send(ba, "three")
   a.start_snapshot(10)
   b.start_snapshot(20)
   carry(edit a, edit b)
   carry(edit b, edit a)
-
-  var collector = Collector<Int, Text>.new(topology, 1)
-  (a.take_pieces() + b.take_pieces()).filter_map(piece => collector.add(piece))[0]
+  snapshot_from(a.take_pieces() + b.take_pieces(), pair())
 }
 
 test "a snapshot lists the messages to reinject" {

@@ -2,10 +2,8 @@
 // that `stet doc HOW.migrate` says to.
 import bytes { Bytes }
 import json { Json }
-import snapshots {
-  Collector, Node, Packet, Piece, Snapshot, Topology, decode_checked, encode_checked,
-}
-import ./helpers { own }
+import snapshots { Node, Packet, Piece, Snapshot, Topology, decode_checked, encode_checked }
+import ./helpers { own, snapshot_from }
 
 data Dollars is Json, Bytes { amount: u32 }
 data Cents { amount: Int }
@@ -36,13 +34,13 @@ data Output<T: Owned + Copy> {
 
 fn output_of<T: Owned + Copy>(state: T, in_flight: [T]) -> Output<T> {
   topology = Topology(["a"], [own])
-  var node = Node<T, T>.new(topology, "a", 1), collector = Collector<T, T>.new(topology, 1)
+  var node = Node<T, T>.new(topology, "a", 1)
   for message in in_flight { node.send(own, message) }
   node.start_snapshot(state)
   packets = node.take_packets()
   for packet in packets { _ = node.receive(packet, () => state) }
   pieces = node.take_pieces()
-  Output { packets, pieces, snapshot: pieces.filter_map(piece => collector.add(piece))[0] }
+  Output { packets, pieces, snapshot: snapshot_from(pieces, topology) }
 }
 
 fn expect_read_as<Written: Json + Bytes<bytes.Anywhere>, Read: Json + Bytes<bytes.Anywhere> + Owned + Equal>(
