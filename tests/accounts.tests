@@ -10,8 +10,8 @@ pub fn bank() -> Topology { Topology.mesh(["ann", "bob"]) }
 
 pub type Account { pub balance: Int, pub node: Node<Int, Int> }
 
-pub fn Account.open(name: Str, run: Int) -> Account {
-  Account { balance: 100, node: Node.new(bank(), name, run) }
+pub fn Account.open(name: Str, run: Int = 1, topology: Topology = bank()) -> Account {
+  Account { balance: 100, node: Node.new(topology, name, run) }
 }
 
 pub fn Account.restore(snapshot: Snapshot<Int, Int>, name: Str, run: Int) -> Account {
@@ -23,6 +23,12 @@ pub fn Account.pay(edit self, channel: Channel, amount: Int) {
   @balance -= amount
 }
 
+pub fn Account.take_back(edit self, channel: Channel) -> Int? {
+  amount = try @node.take_back(channel)
+  @balance += amount
+  amount
+}
+
 // Receives all that the other has queued, and returns the amounts.
 pub fn Account.hear_from(edit self, edit other: Account) -> ignorable List<Int> {
   other.node.take_packets().filter_map(packet => {
@@ -32,16 +38,25 @@ pub fn Account.hear_from(edit self, edit other: Account) -> ignorable List<Int> 
   })
 }
 
+// The one snapshot that their waiting pieces complete.
+pub fn collect(
+  edit one: Account,
+  edit other: Account,
+  topology: Topology = bank(),
+) -> Snapshot<Int, Int> {
+  snapshot_from(one.node.take_pieces() + other.node.take_pieces(), topology, one.node.run)
+}
+
 pub fn audit(edit starter: Account, edit other: Account) -> Snapshot<Int, Int> {
   starter.node.start_snapshot(starter.balance)
   other.hear_from(edit starter)
   starter.hear_from(edit other)
-  snapshot_from(starter.node.take_pieces() + other.node.take_pieces(), bank(), starter.node.run)
+  collect(edit starter, edit other)
 }
 
 // Number 1 of run 1, in which $10 is on its way from Ann to Bob.
 pub fn snapshot_of_200() -> Snapshot<Int, Int> {
-  var ann = Account.open("ann", run: 1), bob = Account.open("bob", run: 1)
+  var ann = Account.open("ann"), bob = Account.open("bob")
   ann.pay(to_bob, 10)
   snapshot = audit(edit bob, edit ann)
   expect snapshot.states.values() == [90, 100] and snapshot.to_reinject() == [(to_bob, 10)]

@@ -12,8 +12,8 @@ fn next_pieces(edit ann: Account, edit bob: Account) -> List<Piece<Int, Int>> {
 }
 
 test "a mismatch closes its snapshot to the right pieces too, and the next one completes" {
-  var ann = Account.open("ann", run: 1), bob = Account.open("bob", run: 1)
-  var other_ann = Account.open("ann", run: 1), other_bob = Account.open("bob", run: 1)
+  var ann = Account.open("ann"), bob = Account.open("bob")
+  var other_ann = Account.open("ann"), other_bob = Account.open("bob")
   ann.pay(to_bob, 10)
   right = next_pieces(edit ann, edit bob)
   wrong = next_pieces(edit other_ann, edit other_bob)

@@ -268,7 +268,7 @@ test "a router's failure is passed on, and the snapshot is left as it was" {
 
 // Ann has sent Bob 10, 20 and 30, and they're all in flight.
 fn snapshot_of_three_payments() -> Picture {
-  var ann = Account.open("ann", run: 1), bob = Account.open("bob", run: 1)
+  var ann = Account.open("ann"), bob = Account.open("bob")
   for amount in [10, 20, 30] { ann.pay(to_bob, amount) }
   accounts.audit(edit bob, edit ann)
 }

@@ -28,7 +28,7 @@ test "restored nodes deliver what was in flight ahead of anything new" {
 }
 
 test "a message that's still in flight at a second crash is delivered once" {
-  var ann = Account.open("ann", run: 1), bob = Account.open("bob", run: 1)
+  var ann = Account.open("ann"), bob = Account.open("bob")
   ann.node.abandon_through(5)
   bob.node.abandon_through(5)
   ann.pay(to_bob, 10)
