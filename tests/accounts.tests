@@ -3,6 +3,8 @@
 import snapshots { Channel, Node, Snapshot, Topology }
 import ./helpers { snapshot_from }
 
+pub type Audit = Snapshot<Int, Int>
+
 pub const to_ann = Channel { from: "bob", to: "ann" }
 pub const to_bob = Channel { from: "ann", to: "bob" }
 
@@ -14,7 +16,7 @@ pub fn Account.open(name: Str, run: Int = 1, topology: Topology = bank()) -> Acc
   Account { balance: 100, node: Node.new(topology, name, run) }
 }
 
-pub fn Account.restore(snapshot: Snapshot<Int, Int>, name: Str, run: Int) -> Account {
+pub fn Account.restore(snapshot: Audit, name: Str, run: Int) -> Account {
   Account { balance: snapshot.states[name], node: Node.restore(snapshot, name, run) }
 }
 
@@ -39,15 +41,11 @@ pub fn Account.hear_from(edit self, edit other: Account) -> ignorable List<Int> 
 }
 
 // The one snapshot that their waiting pieces complete.
-pub fn collect(
-  edit one: Account,
-  edit other: Account,
-  topology: Topology = bank(),
-) -> Snapshot<Int, Int> {
+pub fn collect(edit one: Account, edit other: Account, topology: Topology = bank()) -> Audit {
   snapshot_from(one.node.take_pieces() + other.node.take_pieces(), topology, one.node.run)
 }
 
-pub fn audit(edit starter: Account, edit other: Account) -> Snapshot<Int, Int> {
+pub fn audit(edit starter: Account, edit other: Account) -> Audit {
   starter.node.start_snapshot(starter.balance)
   other.hear_from(edit starter)
   starter.hear_from(edit other)
@@ -55,7 +53,7 @@ pub fn audit(edit starter: Account, edit other: Account) -> Snapshot<Int, Int> {
 }
 
 // Number 1 of run 1, in which $10 is on its way from Ann to Bob.
-pub fn snapshot_of_200() -> Snapshot<Int, Int> {
+pub fn snapshot_of_200() -> Audit {
   var ann = Account.open("ann"), bob = Account.open("bob")
   ann.pay(to_bob, 10)
   snapshot = audit(edit bob, edit ann)

@@ -2,10 +2,8 @@
 import bytes { Bytes }
 import codec
 import snapshots { Snapshot, decode_checked, encode_checked }
-import ./accounts { Account, audit, bank, snapshot_of_200 }
+import ./accounts { Account, Audit, audit, bank, snapshot_of_200 }
 import ./helpers { lone_snapshot }
-
-type Audit = Snapshot<Int, Int>
 
 test "a save with any one bit flipped is refused" {
   var saved = encode_checked(snapshot_of_200())

@@ -1,11 +1,11 @@
 // Restores Ann and Bob from snapshots that may not be the same.
 import json
-import snapshots { ChannelReport, Collector, Missing, Node, Piece, Snapshot, Topology }
-import ./accounts { Account, audit, bank, snapshot_of_200, to_ann, to_bob }
+import snapshots { ChannelReport, Collector, Missing, Node, Piece, Topology }
+import ./accounts { Account, Audit, audit, bank, snapshot_of_200, to_ann, to_bob }
 import ./helpers { not_asked }
 
 // In the first, $30 is on its way from Bob to Ann. In the second, it has arrived.
-fn two_snapshots(run: Int = 1) -> (Snapshot<Int, Int>, Snapshot<Int, Int>) {
+fn two_snapshots(run: Int = 1) -> (Audit, Audit) {
   var ann = Account.open("ann", run), bob = Account.open("bob", run)
   bob.pay(to_ann, 30)
   first = audit(edit ann, edit bob)
@@ -61,7 +61,7 @@ test "a restored process refuses one that's new, or from another run's snapshot,
 
 test "a copy of a snapshot is the same snapshot" {
   (first, _) = two_snapshots()
-  read_back = json.decode<Snapshot<Int, Int>>(json.encode(first))
+  read_back = json.decode<Audit>(json.encode(first))
   var ann = Account.restore(first, "ann", run: 3), bob = Account.restore(read_back, "bob", run: 3)
   ann.hear_from(edit bob)
   next = audit(edit ann, edit bob)
@@ -71,7 +71,7 @@ test "a copy of a snapshot is the same snapshot" {
 test "a snapshot that differs only in its revision is another snapshot" {
   (first, _) = two_snapshots()
   saved = json.encode(first).replace(`"number":1`, `"number":1,"revision":0`)
-  revised = json.decode<Snapshot<Int, Int>>(saved)
+  revised = json.decode<Audit>(saved)
   expect first.revision is none and revised.revision == 0
 
   var ann = Account.restore(first, "ann", run: 2), bob = Account.restore(revised, "bob", run: 2)
@@ -81,7 +81,7 @@ test "a snapshot that differs only in its revision is another snapshot" {
 fn apart() -> Topology { Topology(["ann", "bob"], []) }
 
 // Reshapes the snapshot of 200 to have no channels, with the $10 handed to one of the two.
-fn handed_to(name: Str, revision: Int) -> Snapshot<Int, Int> {
+fn handed_to(name: Str, revision: Int) -> Audit {
   snapshot_of_200().reshape(
     apart(),
     revision,
@@ -90,7 +90,7 @@ fn handed_to(name: Str, revision: Int) -> Snapshot<Int, Int> {
   )
 }
 
-fn first_piece(snapshot: Snapshot<Int, Int>, name: Str, run: Int = 2) -> Piece<Int, Int> {
+fn first_piece(snapshot: Audit, name: Str, run: Int = 2) -> Piece<Int, Int> {
   var account = Account.restore(snapshot, name, run)
   account.node.start_snapshot(account.balance)
   account.node.take_pieces()[0]

@@ -2,16 +2,13 @@
 import bytes
 import json
 import snapshots {
-  Channel, Handed, Inherited, Node, ReshapeError, Route, RunReused, Snapshot, Stranded, Topology,
-  Traffic,
+  Channel, Handed, Inherited, Node, ReshapeError, Route, RunReused, Stranded, Topology, Traffic,
 }
-import ./accounts { Account, snapshot_of_200, to_bob }
+import ./accounts { Account, Audit, audit, snapshot_of_200, to_bob }
 import ./helpers { link, new_nodes, not_asked, snapshot_from }
 
-type Picture = Snapshot<Int, Int>
-
 // Each node starts a snapshot before any more is delivered, so all that's queued is in flight.
-fn audit(topology: Topology, edit nodes: Map<Text, Node<Int, Int>>, balances: [Int]) -> Picture {
+fn audit_all(topology: Topology, edit nodes: Map<Text, Node<Int, Int>>, balances: [Int]) -> Audit {
   names = nodes.keys()
   for at, name in names { nodes[name].start_snapshot(balances[at]) }
   for name in names {
@@ -23,10 +20,10 @@ fn audit(topology: Topology, edit nodes: Map<Text, Node<Int, Int>>, balances: [I
   snapshot_from(names.flat_map(name => nodes[name].take_pieces()), topology, nodes[names[0]].run)
 }
 
-fn bank() -> Picture {
+fn snapshot_of_3000() -> Audit {
   topology = Topology.mesh(["Oslo", "Lima", "Pune"])
   var nodes = new_nodes(topology)
-  _ = audit(topology, edit nodes, [1060, 990, 950])
+  _ = audit_all(topology, edit nodes, [1060, 990, 950])
   for (from, to, amount) in [
     ("Oslo", "Lima", 10),
     ("Oslo", "Lima", 20),
@@ -39,7 +36,7 @@ fn bank() -> Picture {
     nodes[from].send(link(from, to), amount)
   }
 
-  audit(topology, edit nodes, [1000, 900, 820])
+  audit_all(topology, edit nodes, [1000, 900, 820])
 }
 
 fn with_kyiv() -> Topology { Topology.mesh(["Oslo", "Lima", "Pune", "Kyiv"]) }
@@ -54,25 +51,25 @@ fn add_up(_name: Str, inherited: [Inherited<Int>], handed: [Handed<Int>]) -> Int
 
 fn no_state(_name: Str, _inherited: [Inherited<Int>], _handed: [Handed<Int>]) -> Int { not_asked() }
 
-fn through_bytes(snapshot: Picture) -> Picture {
-  bytes.try_decode<Picture>(bytes.encode(snapshot)) else panic("unreadable")
+fn through_bytes(snapshot: Audit) -> Audit {
+  bytes.try_decode<Audit>(bytes.encode(snapshot)) else panic("unreadable")
 }
 
 test "a branch opens" {
-  reshaped = bank().reshape(with_kyiv(), 7, (name, inherited, handed) => {
+  reshaped = snapshot_of_3000().reshape(with_kyiv(), 7, (name, inherited, handed) => {
     expect inherited.is_empty() == (name == "Kyiv") and handed.is_empty()
     add_up(name, inherited, handed)
   })
 
-  opened = each(reshaped, through_bytes(reshaped), json.decode<Picture>(json.encode(reshaped)))
+  opened = each(reshaped, through_bytes(reshaped), json.decode<Audit>(json.encode(reshaped)))
   expect opened.run == 1 and opened.number == 2 and opened.revision == 7
   expect opened.topology == with_kyiv() and opened.states.values() == [1000, 900, 820, 0]
-  expect opened.channels.size == 12 and opened.to_reinject() == bank().to_reinject()
+  expect opened.channels.size == 12 and opened.to_reinject() == snapshot_of_3000().to_reinject()
   expect Node.restore(opened, "Oslo", run: 1) fails RunReused { run: 1 }
 }
 
 test "a reshaped system resumes, and its next snapshot has no revision" {
-  opened = bank().reshape(with_kyiv(), 7, add_up)
+  opened = snapshot_of_3000().reshape(with_kyiv(), 7, add_up)
   var nodes = Map.of(opened.states.keys(), name => (copy name, Node.restore(opened, name, run: 2)))
   var balances = copy opened.states, oslo_to_lima = List<Int>()
   nodes["Oslo"].send(link("Oslo", "Lima"), 5)
@@ -86,21 +83,22 @@ test "a reshaped system resumes, and its next snapshot has no revision" {
   }
 
   expect oslo_to_lima == [10, 20, 5]
-  next = audit(with_kyiv(), edit nodes, balances.values())
+  next = audit_all(with_kyiv(), edit nodes, balances.values())
   expect next.run == 2 and next.number == 1 and next.revision is none
   expect next.states.values() == [1055, 1005, 940, 0] and next.to_reinject().is_empty()
 }
 
 test "a branch can't close while some of its messages have nowhere to go" {
-  expect bank().reshape(without_pune(), 7, one_heir("Pune", "Oslo"), no_state) fails :stranded([
-    Stranded { channel: link("Oslo", "Pune"), messages: 1 },
-    Stranded { channel: link("Pune", "Oslo"), messages: 1 },
-  ])
+  expect snapshot_of_3000()
+    .reshape(without_pune(), 7, one_heir("Pune", "Oslo"), no_state) fails :stranded([
+      Stranded { channel: link("Oslo", "Pune"), messages: 1 },
+      Stranded { channel: link("Pune", "Oslo"), messages: 1 },
+    ])
 }
 
 test "a branch closes, and a router hands those messages to its heir" {
   var asked = List<(Channel, Int)>(), made = List<Text>()
-  closed = bank()
+  closed = snapshot_of_3000()
     .reshape(
       without_pune(),
       7,
@@ -125,7 +123,7 @@ test "a branch closes, and a router hands those messages to its heir" {
     )
 
   expect asked.map(((_, amount)) => amount) == [10, 20, 30, 40, 50, 60, 70]
-  expect asked == bank().to_reinject() and made == ["Oslo", "Lima"]
+  expect asked == snapshot_of_3000().to_reinject() and made == ["Oslo", "Lima"]
   expect closed.states.values() == [1910, 900]
   expect closed.channels[link("Oslo", "Lima")]
     == Traffic { sent: 3, received: 0, in_flight: [10, 20, 70] }
@@ -135,13 +133,13 @@ test "a branch closes, and a router hands those messages to its heir" {
 test "messages between a branch and its heir go on the heir's channel to itself" {
   own = link("Oslo", "Oslo")
   topology = Topology(["Oslo", "Lima"], without_pune().channels.keys() + [own])
-  closed = bank().reshape(topology, 7, one_heir("Pune", "Oslo"), add_up)
+  closed = snapshot_of_3000().reshape(topology, 7, one_heir("Pune", "Oslo"), add_up)
   expect closed.channels[own].in_flight == [30, 60] and closed.states.values() == [1820, 900]
 }
 
 test "two names swap" {
   heirs = Map.of_pairs<Text, Text>([("Oslo", "Lima"), ("Lima", "Oslo")])
-  swapped = bank().reshape(bank().topology, 7, heirs, add_up)
+  swapped = snapshot_of_3000().reshape(snapshot_of_3000().topology, 7, heirs, add_up)
   expect swapped.states.values() == [900, 1000, 820]
   expect swapped.to_reinject() == [
     (link("Oslo", "Pune"), 40),
@@ -157,7 +155,7 @@ test "two names swap" {
 fn jobs_for(worker: Str) -> Channel { Channel { from: "source", to: worker, label: "jobs" } }
 
 // Ten jobs have been sent to the one worker.
-fn pipeline(received: Size) -> Picture {
+fn snapshot_of_jobs(received: Size) -> Audit {
   topology = Topology(["source", "w1"], [jobs_for("w1")])
   var nodes = new_nodes(topology)
   for job in 1..=10 {
@@ -166,7 +164,7 @@ fn pipeline(received: Size) -> Picture {
     for packet in nodes["source"].take_packets() { _ = nodes["w1"].receive(packet, not_asked) }
   }
 
-  audit(topology, edit nodes, [0, 0])
+  audit_all(topology, edit nodes, [0, 0])
 }
 
 fn share_jobs(_channel: Channel, job: Int) -> Route {
@@ -174,7 +172,7 @@ fn share_jobs(_channel: Channel, job: Int) -> Route {
 }
 
 test "one worker becomes two" {
-  before = pipeline(received: 4)
+  before = snapshot_of_jobs(received: 4)
   expect before.channels.values()
     == [Traffic { sent: 10, received: 4, in_flight: [5, 6, 7, 8, 9, 10] }]
 
@@ -186,12 +184,12 @@ test "one worker becomes two" {
 
 test "the usual channel has the same label, and needn't exist if nothing goes on it" {
   topology = Topology(["source", "w1", "w2"], [link("source", "w1"), jobs_for("w2")])
-  expect pipeline(received: 4)
+  expect snapshot_of_jobs(received: 4)
     .reshape(topology, 7, router: share_jobs, make_state: no_state) fails :stranded([
       Stranded { channel: jobs_for("w1"), messages: 3 },
     ])
 
-  idle = pipeline(received: 10).reshape(topology, 7, router: share_jobs, make_state: add_up)
+  idle = snapshot_of_jobs(received: 10).reshape(topology, 7, router: share_jobs, make_state: add_up)
   expect idle.channels.keys() == topology.channels.keys() and idle.to_reinject().is_empty()
 }
 
@@ -202,7 +200,7 @@ test "a router's answer has to be in the new topology, even if messages are stra
     (Route.process("Pune"), ReshapeError.unknown_process("Pune")),
   )
 
-  expect bank().reshape(
+  expect snapshot_of_3000().reshape(
     without_pune(),
     7,
     one_heir("Pune", "Oslo"),
@@ -212,18 +210,15 @@ test "a router's answer has to be in the new topology, even if messages are stra
 }
 
 test "each old process needs an heir, and only they can have one" {
-  expect bank().reshape(without_pune(), 7, no_state) fails :missing_heir("Pune")
-  expect bank().reshape(without_pune(), 7, one_heir("Pune", "Rome"), no_state) fails :missing_heir(
-    "Pune"
-  )
-  expect bank()
-    .reshape(without_pune(), 7, one_heir("Rome", "Oslo"), no_state) fails :unknown_old_process(
-      "Rome"
-    )
+  (snapshot, smaller) = (snapshot_of_3000(), without_pune())
+  (to_rome, from_rome) = (one_heir("Pune", "Rome"), one_heir("Rome", "Oslo"))
+  expect snapshot.reshape(smaller, 7, no_state) fails :missing_heir("Pune")
+  expect snapshot.reshape(smaller, 7, to_rome, no_state) fails :missing_heir("Pune")
+  expect snapshot.reshape(smaller, 7, from_rome, no_state) fails :unknown_old_process("Rome")
 }
 
 test "a reshaped snapshot can be reshaped again, as another revision" {
-  opened = bank().reshape(with_kyiv(), 7, add_up)
+  opened = snapshot_of_3000().reshape(with_kyiv(), 7, add_up)
   expect opened.reshape(with_kyiv(), 7, no_state) fails :same_revision(7)
   expect opened.reshape(without_pune(), 7, one_heir("Rome", "Oslo"), no_state) fails :same_revision(
     7
@@ -243,19 +238,19 @@ test "a revision can come back, once another has followed it" {
 data NoLedger { name: Text }
 
 test "a state maker's failure is passed on, and the snapshot is left as it was" {
-  snapshot = bank()
+  snapshot = snapshot_of_3000()
   expect snapshot.reshape(with_kyiv(), 7, (name, _, _) => {
     if name == "Lima" { fail NoLedger { name } }
     0
   }) fails NoLedger { name: "Lima" }
 
-  expect snapshot == bank()
+  expect snapshot == snapshot_of_3000()
 }
 
 data Disputed { amount: Int }
 
 test "a router's failure is passed on, and the snapshot is left as it was" {
-  snapshot = bank()
+  snapshot = snapshot_of_3000()
   expect snapshot.reshape(
     with_kyiv(),
     7,
@@ -263,14 +258,14 @@ test "a router's failure is passed on, and the snapshot is left as it was" {
     make_state: (name, _, _) => fail NoLedger { name },
   ) fails Disputed { amount: 40 }
 
-  expect snapshot == bank()
+  expect snapshot == snapshot_of_3000()
 }
 
 // Ann has sent Bob 10, 20 and 30, and they're all in flight.
-fn snapshot_of_three_payments() -> Picture {
+fn snapshot_of_three_payments() -> Audit {
   var ann = Account.open("ann"), bob = Account.open("bob")
   for amount in [10, 20, 30] { ann.pay(to_bob, amount) }
-  accounts.audit(edit bob, edit ann)
+  audit(edit bob, edit ann)
 }
 
 test "nothing more is asked once the router names a process that the new topology lacks" {
@@ -306,7 +301,7 @@ test "nothing more is asked once the router fails" {
 }
 
 test "nothing passes between a revision and its original, or another revision" {
-  original = bank()
+  original = snapshot_of_3000()
   limas = each(original, original.reshape(original.topology, 8, add_up))
   var oslo = Node.restore(original.reshape(original.topology, 0, add_up), "Oslo", run: 2)
   var lima = Node.restore(limas, "Lima", run: 2)
@@ -321,7 +316,7 @@ test "nothing passes between a revision and its original, or another revision" {
 }
 
 test "a copy of a revision is the same revision" {
-  revised = bank().reshape(bank().topology, 0, add_up)
+  revised = snapshot_of_3000().reshape(snapshot_of_3000().topology, 0, add_up)
   var oslo = Node.restore(revised, "Oslo", run: 2)
   var lima = Node.restore(through_bytes(revised), "Lima", run: 2)
   to_lima = oslo.take_packets().filter(packet => packet.channel.to == "Lima")
