@@ -171,7 +171,7 @@ The call is quick however large the number, but **the next `start_snapshot` may 
 ## What's proved
 A snapshot's *cut* is the point at which each process recorded its state for it. A message that's taken back counts as never sent.
 
-**Of a whole system** (src/proved.stet), whose nodes are all new or all restored from one snapshot. It may have any topology, and snapshots may overlap. Messages may be taken back, and snapshots given up, at any time. The network may lose, repeat or reorder packets and pieces, and mix in those of other runs.
+**Of a whole system** (src/theorems/consistency.stet), whose nodes are all new or all restored from one snapshot. It may have any topology, and snapshots may overlap. Messages may be taken back, and snapshots given up, at any time. The network may lose, repeat or reorder packets and pieces, and mix in those of other runs.
 - No snapshot shows a message received without showing it sent.
 - Every message that was sent but not yet received at the cut appears exactly once, in channel order.
 - A snapshot's `sent` and `received` counts are those that the channel's two ends had at the cut.
@@ -181,11 +181,11 @@ A snapshot's *cut* is the point at which each process recorded its state for it.
 
 That a snapshot does complete is only tested. The proof also has each node's packets and pieces taken together, so taking one kind while the other waits in the node is only tested.
 
-**Of a channel whose transport keeps order and loses nothing** (src/delivery.stet). No send or packet is refused, and just the messages that weren't taken back arrive, once each and in order, including all those that a restore put back. That holds for two ends that are both new or both restored from one snapshot, whatever snapshots are under way or given up, and however late the nodes are emptied.
+**Of a channel whose transport keeps order and loses nothing** (src/theorems/delivery.stet). No send or packet is refused, and just the messages that weren't taken back arrive, once each and in order, including all those that a restore put back. That holds for two ends that are both new or both restored from one snapshot, whatever snapshots are under way or given up, and however late the nodes are emptied.
 
-**Of two nodes that didn't begin alike** (src/mixing.stet). Neither accepts any message or marker of the other's, and no collector accepts pieces of one snapshot from both, whatever else they do. That includes nodes restored from different revisions of a snapshot, or from a revision and its original.
+**Of two nodes that didn't begin alike** (src/theorems/mixed_restore.stet). Neither accepts any message or marker of the other's, and no collector accepts pieces of one snapshot from both, whatever else they do. That includes nodes restored from different revisions of a snapshot, or from a revision and its original.
 
-**Of a checked save** (src/saving.stet). If its bytes are intact, it reads back as it was saved. With any one bit or byte changed, cut short, or with bytes added at its end, it's refused as damaged. That saving succeeds is only tested, and so are other kinds of damage, upgrades and `:wrong_type`.
+**Of a checked save** (src/theorems/damaged_save.stet). If its bytes are intact, it reads back as it was saved. With any one bit or byte changed, cut short, or with bytes added at its end, it's refused as damaged. That saving succeeds is only tested, and so are other kinds of damage, upgrades and `:wrong_type`.
 
 **Of a reshaping that succeeds** (src/reshape.stet), whatever the router answers:
 - Each message in flight is on exactly one new channel or handed to exactly one process, and there are no others.

@@ -1,4 +1,4 @@
-import ./topology { Topology }
+import ../topology { Topology }
 
 // A receiver that was never given anything would satisfy the theorem too, so this shows one that
 // is.

@@ -1,4 +1,4 @@
-import ./wire { Position }
+import ../wire { Position }
 import /tests/helpers { ab, ba, pair }
 
 // A system that never sent anything would satisfy the theorem too, so this shows one that does.

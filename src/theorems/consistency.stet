@@ -1,14 +1,14 @@
-// The main theorem, about a whole system of real nodes and a real collector. Nothing here is part
-// of the package that users import.
+// Every snapshot is consistent, in a whole system of real nodes and a real collector, whatever the
+// network does.
 //
 // It watches any one channel and any one snapshot, so it holds for all of them. The channel needn't
 // be in the topology, since a Mismatch can name one that isn't. Each process's state is how many
 // messages it has sent and received on that channel.
-import ./collector { Collector }
-import ./node { Node }
-import ./snapshot { Mismatch, Snapshot }
-import ./topology { Channel, Topology }
-import ./wire { Packet, Piece, ProcessReport, Run, SnapshotId, SnapshotNumber }
+import ../collector { Collector }
+import ../node { Node }
+import ../snapshot { Mismatch, Snapshot }
+import ../topology { Channel, Topology }
+import ../wire { Packet, Piece, ProcessReport, Run, SnapshotId, SnapshotNumber }
 
 pub data Counts { sent: Size, received: Size }
 

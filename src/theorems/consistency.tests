@@ -1,5 +1,5 @@
-import ./snapshot { Traffic }
-import ./wire { ChannelReport, Position }
+import ../snapshot { Traffic }
+import ../wire { ChannelReport, Position }
 
 // A system that never finished a snapshot would satisfy the theorem too, so this shows one that
 // does.

@@ -1,13 +1,12 @@
-// A second theorem, about a transport that does keep a channel's order. The one in proved.stet
-// would hold of nodes that dropped or refused messages, and this one says that they all arrive.
-// Nothing here is part of the package that users import.
-import ./node { Node }
-import ./packet_lists {
+// Every message that isn't taken back arrives, if the transport keeps its channel's order and loses
+// nothing. The theorem in consistency.stet would also hold of nodes that dropped or refused them.
+import ../node { Node }
+import ../packet_lists {
   is_without, newest_message, only_on, seen_on_own_channel, unseen_on_other_channel,
 }
-import ./proved { Counts, Origin }
-import ./topology { Channel }
-import ./wire { Packet, Run, SnapshotId }
+import ./consistency { Counts, Origin }
+import ../topology { Channel }
+import ../wire { Packet, Run, SnapshotId }
 
 pub type End = sender | receiver
 

@@ -1,8 +1,7 @@
-// A fourth theorem, about a checked save and what may happen to it before it's read. Nothing here
-// is part of the package that users import.
+// A checked save reads back as it was saved, unless it's damaged, and then it's refused.
 import bytes
 import snapshots { SaveError, Snapshot, decode_checked, encode_checked }
-import ./envelope
+import ../envelope
 
 // A byte can be set to any value, which covers a flip of any one bit.
 pub type Accident = nothing | set_byte(at: Size, to: u8) | cut_to(Size) | add(List<u8>)

@@ -1,11 +1,11 @@
-// A third theorem, about two nodes that may have begun differently. The other two start every node
-// from one origin. Nothing here is part of the package that users import.
-import ./collector { Collector }
+// If two nodes didn't begin alike, no packet passes between them, and no snapshot is made from the
+// pieces of both.
+import ../collector { Collector }
 import ./delivery { End }
-import ./node { Node }
-import ./proved { Counts, Origin }
-import ./topology { Channel, Topology }
-import ./wire { Packet, Piece, Run, SnapshotId, SnapshotNumber }
+import ../node { Node }
+import ./consistency { Counts, Origin }
+import ../topology { Channel, Topology }
+import ../wire { Packet, Piece, Run, SnapshotId, SnapshotNumber }
 
 // What either node can do on its own. Any packet at all may arrive from a third.
 pub type Action =
