@@ -2,18 +2,13 @@
 // network does.
 //
 // It watches any one channel and any one snapshot, so it holds for all of them. The channel needn't
-// be in the topology, since a Mismatch can name one that isn't. Each process's state is how many
-// messages it has sent and received on that channel.
+// be in the topology, since a Mismatch can name one that isn't.
 import ../collector { Collector }
 import ../node { Node }
 import ../snapshot { Mismatch, Snapshot }
 import ../topology { Channel, Topology }
-import ../wire { Packet, Piece, ProcessReport, Run, SnapshotId, SnapshotNumber }
-
-pub data Counts { sent: Size, received: Size }
-
-// A run starts with new nodes, or with nodes that are restored from any snapshot at all.
-pub type Origin = fresh(Topology) | restored(Snapshot<Counts, Int>)
+import ../wire { Packet, Piece, ProcessReport, Run, SnapshotNumber }
+import ./terms { Counts, Origin }
 
 // A step can pick any packet or piece that has been made so far, so the network may lose, delay,
 // repeat, reorder or misroute them as it likes. It may also have any packet or piece of another
@@ -153,38 +148,6 @@ spec fn is_consistent(snapshot: Snapshot<Counts, Int>, channel: Channel, sent: [
     and traffic.in_flight == sent[receiver.received..sender.sent]
     and traffic.sent == sender.sent
     and traffic.received == receiver.received
-}
-
-// A restore needs a new run.
-pub fn Origin.allows(self, run: Run) -> Bool {
-  not (self is :restored(snapshot) and snapshot.run == run)
-}
-
-pub fn Origin.topology(self) -> Topology {
-  match self {
-    :fresh(topology) => topology
-    :restored(snapshot) => snapshot.topology
-  }
-}
-
-pub fn Origin.snapshot_id(self) -> SnapshotId? {
-  :restored(snapshot) = self else return none
-  SnapshotId { run: snapshot.run, number: snapshot.number, revision: snapshot.revision }
-}
-
-pub fn Origin.in_flight(self, channel: Channel) -> List<Int> {
-  if self is :restored(snapshot) and snapshot.channels.get(channel) is some(traffic) {
-    traffic.in_flight
-  } else {
-    []
-  }
-}
-
-pub fn Origin.node(self, name: Str, run: Run) -> Node<Counts, Int> {
-  match self {
-    :fresh(topology) => Node.new(topology, name, run)
-    :restored(snapshot) => Node.restore(snapshot, name, run)
-  }
 }
 
 fn channels_into(name: Str, topology: Topology) -> Set<Channel> {

@@ -4,9 +4,9 @@ import ../node { Node }
 import ../packet_lists {
   is_without, newest_message, only_on, seen_on_own_channel, unseen_on_other_channel,
 }
-import ./consistency { Counts, Origin }
 import ../topology { Channel }
 import ../wire { Packet, Run, SnapshotId }
+import ./terms { Counts, Origin, blank_state }
 
 pub type End = sender | receiver
 
@@ -85,8 +85,6 @@ pub fn run_channel(origin: Origin, run: Run, channel: Channel, steps: [Step]) ->
   line
 }
 
-const state = Counts { sent: 0, received: 0 }
-
 fn act(edit node: Node<Counts, Int>, action: Action, edit line: Line) {
   proved require line.is_sound() and line.explains_node(node)
   claim succeeds and line.is_sound() and line.explains_node(node) and node.name == old node.name
@@ -111,12 +109,12 @@ fn act(edit node: Node<Counts, Int>, action: Action, edit line: Line) {
       take_back_other(edit node, channel, line)
     }
     :start => {
-      node.start_snapshot(state)
+      node.start_snapshot(blank_state)
       proof if is_sender { markers_follow_on(line, before, node) }
     }
     :give_up(through) => node.abandon_through(through)
     :receive_other(packet) => if packet.channel != line.channel {
-      _ = node.receive(packet, () => state) catch _ { none }
+      _ = node.receive(packet, () => blank_state) catch _ { none }
     }
     :take_packets => {
       packets = node.take_packets()
@@ -175,7 +173,7 @@ fn deliver_next(edit node: Node<Counts, Int>, edit line: Line) {
 
   spec before = node
   spec was = line
-  if node.receive(line.wire[line.delivered], () => state) is some(message) {
+  if node.receive(line.wire[line.delivered], () => blank_state) is some(message) {
     line.received.push(message)
   }
 

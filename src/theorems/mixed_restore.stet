@@ -4,7 +4,7 @@ import ../collector { Collector }
 import ../node { Node }
 import ../topology { Channel, Topology }
 import ../wire { Packet, Piece, Run, SnapshotId, SnapshotNumber }
-import ./consistency { Counts, Origin }
+import ./terms { Counts, Origin, blank_state }
 
 pub type Who = first | second
 
@@ -67,7 +67,7 @@ pub fn run_pair(
       :act(:first, action) => first.act(action)
       :act(:second, action) => second.act(action)
       :deliver(at) => if first.packets.get(at) is some(packet) {
-        _ = second.node.receive(packet, () => state) catch _ { continue }
+        _ = second.node.receive(packet, () => blank_state) catch _ { continue }
         passed.push(packet)
       }
       :collect(:first, at) => first.offer(at, edit collector, number)
@@ -91,8 +91,6 @@ spec fn are_alike(one: Origin, other: Origin) -> Bool {
   }
 }
 
-const state = Counts { sent: 0, received: 0 }
-
 // A node, and all that has been taken from it.
 type Process {
   node: Node<Counts, Int>,
@@ -108,9 +106,9 @@ fn Process.act(edit self, action: Action) {
   match action {
     :send(channel, message) => @node.send(channel, message) catch _ {}
     :take_back(channel) => _ = @node.take_back(channel) catch _ { none }
-    :start => @node.start_snapshot(state)
+    :start => @node.start_snapshot(blank_state)
     :give_up(through) => @node.abandon_through(through)
-    :receive_other(packet) => _ = @node.receive(packet, () => state) catch _ { none }
+    :receive_other(packet) => _ = @node.receive(packet, () => blank_state) catch _ { none }
     :take_packets => @packets.append(@node.take_packets())
     :take_pieces => @pieces.append(@node.take_pieces())
   }
