@@ -1,4 +1,5 @@
 // Gathers the pieces of a run's snapshots, and gives out each snapshot once it's complete.
+import ./closed { Closed }
 import ./snapshot { Mismatch, Reports, Snapshot, adds_up, assemble }
 import ./topology { Channel, Topology }
 import ./wire { ChannelReport, Piece, ProcessReport, Run, SnapshotId, SnapshotNumber }
@@ -35,32 +36,26 @@ pub type Collector<State: Owned, Message: Owned> {
   pub readonly topology: Topology,
   pub readonly run: Run,
   open: Map<SnapshotNumber, Reports<State, Message>> = Map(),
-  // Snapshots mostly close in order, so only those that closed ahead of an older one are listed.
-  closed_through: Size = 0,
-  closed_ahead: Set<Size> = Set(),
+  closed: Closed = Closed.new(),
   // The newest snapshot of which it has ever accepted a piece, or else 0.
   newest_accepted: ProofOnly<Size> = proof_only(0),
 }
   claim every _, reports in @open { reports.are_within(@topology) }
   // It holds no pieces of a snapshot that's closed, and sits on none that has all of its pieces.
-  claim every number, _ in @open { number > @closed_through and not @closed_ahead.has(number) }
+  claim every number, _ in @open { not @closed.has(number) }
   claim every _, reports in @open { not reports.cover(@topology) }
   claim every _, reports in @open { reports.processes.size + reports.channels.size > 0 }
-  // Nor does it list a snapshot that closed_through covers, or could be moved on to cover.
-  claim every number in @closed_ahead { number > @closed_through + 1 }
-  // Past closed_through, the newest snapshot that it knows of is the newest with an accepted piece.
+  // A snapshot is only open, or closed ahead of an older one, once a piece of it has been accepted.
   claim every number, _ in @open { number <= @newest_accepted }
-  claim every number in @closed_ahead { number <= @newest_accepted }
-  claim @newest_accepted <= @closed_through
-    or @open.has(@newest_accepted)
-    or @closed_ahead.has(@newest_accepted)
+  claim @closed.has_none_ahead_after(@newest_accepted)
+  claim @closed.has(@newest_accepted) or @open.has(@newest_accepted)
 
   claim every pub method { @run == old @run and identical(@topology, old @topology) }
   claim every pub method except [add] { @newest_accepted == old @newest_accepted }
 
 pub fn Collector.new(take topology: Topology, run: Run) -> Collector<State, Message> {
   claim result.run == run and identical(result.topology, old topology) and result.open.is_empty()
-  claim every number: SnapshotNumber { not result.is_closed(number) }
+  claim every number: SnapshotNumber { not result.closed.has(number) }
   claim result.newest_accepted == 0
 
   Collector { topology, run }
@@ -115,9 +110,9 @@ pub fn Collector.add(edit self, take piece: Piece<State, Message>) -> Snapshot<S
   claim if not fails PieceError(_) {
     every number: SnapshotNumber {
       if number == added.number and (fails or result is not none) {
-        @is_closed(number) and not @open.has(number)
+        @closed.has(number) and not @open.has(number)
       } else {
-        @is_closed(number) == before.is_closed(number)
+        @closed.has(number) == before.closed.has(number)
           and (every name: Text {
             identical(@process(number, name), before.process_with(added, number, name))
           })
@@ -140,15 +135,14 @@ pub fn Collector.add(edit self, take piece: Piece<State, Message>) -> Snapshot<S
 
   if not has_all(reports, @topology) { return none }
   complete = @open.swap_remove(number) else panic("the snapshot was just added to")
-  @closed_ahead.add(number)
-  compact_closed(edit @closed_through, edit @closed_ahead)
+  @closed.add(number)
   assemble(@topology, run, number, complete)
 }
 
 // A snapshot of which no piece has arrived is waiting for everything. There's no snapshot 0 to wait
 // for, so that's closed.
 pub fn Collector.progress(self, number: Size) -> Progress {
-  claim (result is :closed) == @is_closed(number)
+  claim (result is :closed) == @closed.has(number)
   claim if number == 0 { result is :closed }
   claim if result is :waiting(missing) {
     (every name: Text {
@@ -166,7 +160,7 @@ pub fn Collector.progress(self, number: Size) -> Progress {
       and missing.channels.all_distinct(channel => channel)
   }
 
-  if @is_closed(number) { return :closed }
+  if @closed.has(number) { return :closed }
 
   :waiting(Missing {
     processes: @topology.processes.keys().filter(name => not @has_process(number, name)),
@@ -179,7 +173,7 @@ pub fn Collector.progress(self, number: Size) -> Progress {
 pub fn Collector.incomplete(self) -> List<SnapshotNumber> {
   // An empty list means that there's nothing to give up.
   claim if result.is_empty() {
-    every number in 1..=@newest_accepted { @is_closed(number) }
+    every number in 1..=@newest_accepted { @closed.has(number) }
   }
 
   claim every number: SnapshotNumber {
@@ -190,10 +184,7 @@ pub fn Collector.incomplete(self) -> List<SnapshotNumber> {
   claim every i in 1..result.size { result[i - 1] < result[i] }
 
   var numbers = @open.keys().sorted()
-  if @open.is_empty() and @closed_ahead.is_empty() { return numbers }
-  oldest = @closed_through + 1
-  prove not @is_closed(oldest)
-  if not @open.has(oldest) { numbers.insert(0, oldest) }
+  if @overtaken() is some(oldest) { numbers.insert(0, oldest) }
   numbers
 }
 
@@ -201,56 +192,49 @@ pub fn Collector.incomplete(self) -> List<SnapshotNumber> {
 // refused. Giving up through 0 does nothing.
 pub fn Collector.abandon_through(edit self, number: Size) {
   claim every other: SnapshotNumber {
-    @is_closed(other) == (other <= number or (old self).is_closed(other))
+    @closed.has(other) == (other <= number or (old self).closed.has(other))
       and identical(@open.get(other), if other <= number { none } else { (old @open).get(other) })
   }
 
+  oldest = @closed.oldest_waiting() else return
+
   // It visits the numbers that are given up or the snapshots that are held, whichever are fewer, so
   // that neither a long backlog nor a large number makes it slow.
-  if number - @closed_through <= @open.size + @closed_ahead.size {
-    for done in @closed_through..number {
+  if number - oldest < @open.size {
+    for next in oldest..number + 1 {
       invariant every other: SnapshotNumber {
-        identical(@open.get(other), if other <= done { none } else { (old @open).get(other) })
+        identical(@open.get(other), if other < next { none } else { (old @open).get(other) })
       }
 
-      invariant every other: Size {
-        @closed_ahead.has(other) == (other > done and (old @closed_ahead).has(other))
-      }
-
-      _ = @open.swap_remove(done + 1)
-      @closed_ahead.swap_remove(done + 1)
+      _ = @open.swap_remove(next)
     }
   } else {
     @open.retain((other, _) => other > number)
-    @closed_ahead.retain(other => other > number)
   }
 
-  @closed_through = max(@closed_through, number)
-  prove every other, _ in @open { other > @closed_through and not @closed_ahead.has(other) }
-  compact_closed(edit @closed_through, edit @closed_ahead)
+  @closed.add_through(number)
 }
 
-fn Collector.is_closed(self, number: Size) -> Bool {
-  number <= @closed_through or @closed_ahead.has(number)
-}
-
-fn compact_closed(edit through: Size, edit ahead: Set<Size>) {
-  proved require every number in ahead { number > through }
-  claim through >= old through and every number in ahead { number > through + 1 }
-  claim every number: Size {
-    (number <= through or ahead.has(number)) == (number <= old through or (old ahead).has(number))
+// The oldest snapshot that isn't closed, if it has no pieces though one of a later snapshot has
+// been accepted. Its pieces may all have been lost.
+fn Collector.overtaken(self) -> SnapshotNumber? {
+  claim every number: SnapshotNumber {
+    (result == number)
+      == (@is_oldest_waiting(number) and not @open.has(number) and number < @newest_accepted)
   }
 
-  while Size.of(through + 1) is some(next) and ahead.swap_remove(next) {
-    decreases ahead.size
+  oldest = try @closed.oldest_waiting()
+  prove not @closed.has(oldest)
+  if @open.has(oldest) { return none }
 
-    through = next
-  }
+  // A later snapshot with an accepted piece is either still open, or has closed ahead of this one.
+  has_later_piece = not @open.is_empty() or @closed.has_gap()
+  if has_later_piece { oldest } else { none }
 }
 
 fn Collector.refusal(self, piece: Piece<State, Message>) -> PieceError? {
   if piece.run != @run { return :wrong_run(piece.run) }
-  if @is_closed(piece.number) { return :closed(piece.number) }
+  if @closed.has(piece.number) { return :closed(piece.number) }
 
   match piece.report {
     :process(ProcessReport { name, .. }) => {
@@ -302,7 +286,7 @@ proof fn same_size_means_same_keys<K: Exact>(part: [K], whole: [K]) {
 // the others what it would hold with one more piece.
 
 spec fn Collector.is_oldest_waiting(self, number: SnapshotNumber) -> Bool {
-  not @is_closed(number) and every older in 1..number { @is_closed(older) }
+  not @closed.has(number) and every older in 1..number { @closed.has(older) }
 }
 
 // Whether any pieces that it holds of the snapshot are from nodes that began in this way.
@@ -317,7 +301,7 @@ internal spec fn Collector.admits_only(
   number: SnapshotNumber,
   restored_from: SnapshotId?,
 ) -> Bool {
-  @is_closed(number) or (@open.has(number) and @admits(number, restored_from))
+  @closed.has(number) or (@open.has(number) and @admits(number, restored_from))
 }
 
 internal spec fn Collector.process(
@@ -366,7 +350,7 @@ spec fn Collector.in_flight_with(
 
 spec fn Collector.wants(self, piece: Piece<State, Message>) -> Bool {
   piece.run == @run
-    and not @is_closed(piece.number)
+    and not @closed.has(piece.number)
     and @admits(piece.number, piece.restored_from)
     and match piece.report {
       :process(report) =>

@@ -145,7 +145,7 @@ test "abandoning frees the older snapshots and leaves the newer ones" {
   pieces = pieces_of(pair(), 4, [])
   _ = add_all(edit collector, pieces[0][1..] + pieces[2] + pieces[3][1..])
   collector.abandon_through(2)
-  expect collector.incomplete() == [4] and collector.closed_ahead.is_empty()
+  expect collector.incomplete() == [4] and not collector.closed.has_gap()
   expect collector.add(pieces[each(0..3)][0]) fails :closed(_)
 
   collector.abandon_through(1)
@@ -157,7 +157,7 @@ test "abandoning forgets the snapshots that had closed out of order" {
   var collector = Collector<Int, Text>.new(pair(), 1)
   _ = add_all(edit collector, pieces_of(pair(), 2, [])[1])
   collector.abandon_through(each(2, 3))
-  expect collector.closed_ahead.is_empty() and collector.progress(2) == :closed
+  expect not collector.closed.has_gap() and collector.progress(2) == :closed
 }
 
 test "finished snapshots leave nothing behind" {
@@ -166,7 +166,7 @@ test "finished snapshots leave nothing behind" {
     expect add_all(edit collector, pieces).size == 1
   }
 
-  expect collector.open.is_empty() and collector.closed_ahead.is_empty()
+  expect collector.open.is_empty() and not collector.closed.has_gap()
   expect collector.progress(50) == :closed and collector.progress(51) is :waiting(_)
 }
 
