@@ -7,6 +7,7 @@ import bytes { Anywhere, Bytes }
 import ./src/checked
 import ./src/collector
 import ./src/node
+import ./src/reports
 import ./src/snapshot
 import ./src/topology
 import ./src/wire
@@ -35,10 +36,10 @@ pub type Collector<State: Owned, Message: Owned> = collector.Collector<State, Me
 pub type Progress = collector.Progress
 pub type Missing = collector.Missing
 pub type PieceError = collector.PieceError
+pub type Mismatch = reports.Mismatch
 
 pub type Snapshot<State: Owned, Message: Owned> = snapshot.Snapshot<State, Message>
 pub type Traffic<Message> = snapshot.Traffic<Message>
-pub type Mismatch = snapshot.Mismatch
 
 pub type Route = snapshot.Route
 pub type Inherited<State> = snapshot.Inherited<State>

@@ -1,6 +1,7 @@
 // Gathers the pieces of a run's snapshots, and gives out each snapshot once it's complete.
 import ./closed { Closed }
-import ./snapshot { Mismatch, Reports, Snapshot, adds_up, assemble }
+import ./reports { Mismatch, Reports, adds_up, assemble }
+import ./snapshot { Snapshot }
 import ./topology { Channel, Topology }
 import ./wire { ChannelReport, Piece, ProcessReport, Run, SnapshotId, SnapshotNumber }
 
@@ -133,7 +134,7 @@ pub fn Collector.add(edit self, take piece: Piece<State, Message>) -> Snapshot<S
     :channel(recorded) => reports.channels[recorded.channel] = take recorded.in_flight
   }
 
-  if not has_all(reports, @topology) { return none }
+  if not reports.has_all(@topology) { return none }
   complete = @open.swap_remove(number) else panic("the snapshot was just added to")
   @closed.add(number)
   assemble(@topology, run, number, complete)
@@ -257,29 +258,6 @@ fn Collector.has_process(self, number: SnapshotNumber, name: Str) -> Bool {
 
 fn Collector.has_channel(self, number: SnapshotNumber, channel: Channel) -> Bool {
   @open.get(number) is some(reports) and reports.channels.has(channel)
-}
-
-// Counting is enough, since only the topology's own processes and channels are let in.
-fn has_all<State: Owned, Message: Owned>(
-  reports: Reports<State, Message>,
-  topology: Topology,
-) -> Bool {
-  proved require reports.are_within(topology)
-  claim result == reports.cover(topology)
-
-  proof same_size_means_same_keys(reports.processes.keys(), topology.processes.keys())
-  proof same_size_means_same_keys(reports.channels.keys(), topology.channels.keys())
-  reports.processes.size == topology.processes.size
-    and reports.channels.size == topology.channels.size
-}
-
-proof fn same_size_means_same_keys<K: Exact>(part: [K], whole: [K]) {
-  require part.all_distinct(key => key), whole.all_distinct(key => key)
-  require every key in part { whole.has(key) }
-  claim (part.size == whole.size) == every key in whole { part.has(key) }
-
-  pigeonhole(part, key => key, whole)
-  if every key in whole { part.has(key) } { pigeonhole(whole, key => key, part) }
 }
 
 // The claims above are written in these terms. The first five say what the collector holds, and

@@ -5,7 +5,8 @@
 // be in the topology, since a Mismatch can name one that isn't.
 import ../collector { Collector }
 import ../node { Node }
-import ../snapshot { Mismatch, Snapshot }
+import ../reports { Mismatch }
+import ../snapshot { Snapshot }
 import ../topology { Channel, Topology }
 import ../wire { Packet, Piece, ProcessReport, Run, SnapshotNumber }
 import ./terms { Counts, Origin }
