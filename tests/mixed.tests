@@ -1,4 +1,5 @@
 // Restores Ann and Bob from snapshots that may not be the same.
+import bytes
 import json
 import snapshots { ChannelReport, Collector, Missing, Node, Piece, Topology }
 import ./accounts { Account, Audit, audit, bank, snapshot_of_200, to_ann, to_bob }
@@ -76,6 +77,33 @@ test "a snapshot that differs only in its revision is another snapshot" {
 
   var ann = Account.restore(first, "ann", run: 2), bob = Account.restore(revised, "bob", run: 2)
   expect ann.hear_from(edit bob) fails :mixed_restore(to_ann)
+}
+
+// The snapshot of 200, with nothing changed but its revision.
+fn revision_of_200(revision: Int) -> Audit {
+  snapshot_of_200().reshape(bank(), revision, (_, inherited, _) => inherited[0].state)
+}
+
+test "nothing passes between a revision and its original, or another revision" {
+  var ann = Account.restore(revision_of_200(0), "ann", run: 2)
+  var bob = Account.restore(each(snapshot_of_200(), revision_of_200(8)), "bob", run: 2)
+  ten = ann.node.take_packets()[0]
+  expect ten.body == :message(10)
+  expect bob.node.receive(ten, not_asked) fails :mixed_restore(to_bob)
+
+  bob.node.start_snapshot(bob.balance)
+  marker = bob.node.take_packets()[0]
+  expect marker.body is :marker
+  expect ann.node.receive(marker, not_asked) fails :mixed_restore(to_ann)
+}
+
+test "a copy of a revision is the same revision" {
+  revised = revision_of_200(0)
+  read_back = bytes.try_decode<Audit>(bytes.encode(revised)) else panic("unreadable")
+  var ann = Account.restore(revised, "ann", run: 2), bob = Account.restore(read_back, "bob", run: 2)
+  ann.pay(to_bob, 20)
+  packets = ann.node.take_packets()
+  expect packets.filter_map(packet => bob.node.receive(packet, not_asked)) == [10, 20]
 }
 
 fn apart() -> Topology { Topology(["ann", "bob"], []) }

@@ -299,26 +299,3 @@ test "nothing more is asked once the router fails" {
 
   expect asked == [10, 20]
 }
-
-test "nothing passes between a revision and its original, or another revision" {
-  original = snapshot_of_3000()
-  limas = each(original, original.reshape(original.topology, 8, add_up))
-  var oslo = Node.restore(original.reshape(original.topology, 0, add_up), "Oslo", run: 2)
-  var lima = Node.restore(limas, "Lima", run: 2)
-  ten = oslo.take_packets()[0]
-  expect ten.body == :message(10)
-  expect lima.receive(ten, not_asked) fails :mixed_restore(link("Oslo", "Lima"))
-
-  lima.start_snapshot(900)
-  marker = lima.take_packets().filter(packet => packet.channel.to == "Oslo")[0]
-  expect marker.body is :marker
-  expect oslo.receive(marker, not_asked) fails :mixed_restore(link("Lima", "Oslo"))
-}
-
-test "a copy of a revision is the same revision" {
-  revised = snapshot_of_3000().reshape(snapshot_of_3000().topology, 0, add_up)
-  var oslo = Node.restore(revised, "Oslo", run: 2)
-  var lima = Node.restore(through_bytes(revised), "Lima", run: 2)
-  to_lima = oslo.take_packets().filter(packet => packet.channel.to == "Lima")
-  expect to_lima.filter_map(packet => lima.receive(packet, not_asked)) == [10, 20]
-}
