@@ -1,44 +1,88 @@
 # snapshots
-A Stet package that takes consistent snapshots of processes and the messages between them, while they keep working. It uses Chandy and Lamport's markers. Any process can start a snapshot, and any number can overlap.
+It's hard to count something while part of it is in transit. If Bob has paid Ann $30 that hasn't arrived yet, their two balances add up to $30 too little. If you ask him before he pays and her after it arrives, they add up to $30 too much.
 
-It does no input or output. Each process sends and receives through a `Node`, you carry the node's packets over your own channels, and a `Collector` puts the pieces together.
+This Stet package takes a *snapshot* in which everything is counted once, while your processes keep working. A snapshot has each process's state, and the messages that were in flight between them. You can use it for an audit, or save it and resume from it after a crash. Any process can start one, and any number can overlap.
 
-Add it with `stet add PATH_TO_THIS_FOLDER local/snapshots`.
+The package does no input or output. Each process sends and receives through a `Node`, and you carry the node's *packets* over your own ordered channels. A packet holds either one of your messages or a *marker*, which tells its receiver that a snapshot has begun, as in Chandy and Lamport's algorithm. Each node reports what it recorded as *pieces*, and a `Collector` puts those together. A snapshot's *cut* is the point at which each process recorded its state for it.
 
+## A first program
+In this example, Ann takes a snapshot while Bob's $30 is on its way. The program saves it to a file, and then restores them both from that. Run these commands in an empty folder:
+```sh
+stet new . tool empty
+stet add PATH_TO_THIS_FOLDER local/snapshots
+```
+Put this in src/main.stet:
 ```stet
 import clock { random_id }
-import local/snapshots { Channel, Collector, Node, Topology }
+import io
+import local/snapshots {
+  Channel, Collector, Node, Snapshot, Topology, decode_checked, encode_checked,
+}
 
-fn main() {
-  // A process's state is its balance, and a message is an amount.
+// A process's state is its balance, and a message is an amount.
+type Audit = Snapshot<Int, Int>
+type Account { balance: Int, node: Node<Int, Int> }
+
+// Your transport goes here. A node calls the closure when a marker needs the local state.
+fn carry(edit from: Account, edit to: Account) {
+  for packet in from.node.take_packets() {
+    if to.node.receive(packet, () => to.balance) is some(amount) { to.balance += amount }
+  }
+}
+
+fn work_and_save() {
   topology = Topology.mesh(["ann", "bob"])
   run = random_id(1 << 50)  // One number for the whole system, and a new one for each restart.
-  var ann = Node<Int, Int>.new(topology, "ann", run), ann_balance = 100
-  var bob = Node<Int, Int>.new(topology, "bob", run), bob_balance = 100
+  var ann = Account { balance: 100, node: Node.new(topology, "ann", run) }
+  var bob = Account { balance: 100, node: Node.new(topology, "bob", run) }
   var collector = Collector<Int, Int>.new(topology, run)
 
   // Bob pays Ann, who starts a snapshot before the money arrives.
-  bob.send(Channel { from: "bob", to: "ann" }, 30)
-  bob_balance -= 30
-  ann.start_snapshot(ann_balance)
+  bob.node.send(Channel { from: "bob", to: "ann" }, 30)
+  bob.balance -= 30
+  ann.node.start_snapshot(ann.balance)
+  carry(edit ann, edit bob)
+  carry(edit bob, edit ann)
 
-  // Your transport goes here. A node calls the closure when a marker needs the local state.
-  for packet in ann.take_packets() {
-    if bob.receive(packet, () => bob_balance) is some(amount) { bob_balance += amount }
-  }
+  for piece in ann.node.take_pieces() + bob.node.take_pieces() {
+    audit = collector.add(piece) else continue
+    Console.print("snapshot: ann {audit.states["ann"]}, bob {audit.states["bob"]}")
+    for (channel, amount) in audit.to_reinject() {
+      Console.print("in flight: {amount} on {channel}")
+    }
 
-  for packet in bob.take_packets() {
-    if ann.receive(packet, () => ann_balance) is some(amount) { ann_balance += amount }
-  }
-
-  for piece in ann.take_pieces() + bob.take_pieces() {
-    snapshot = collector.add(piece) else continue
-    Console.print("ann {snapshot.states["ann"]}, bob {snapshot.states["bob"]}")
-    for (channel, amount) in snapshot.to_reinject() { Console.print("{amount} on {channel}") }
+    io.save("audit.snapshot", encode_checked(audit))
   }
 }
+
+fn resume() {
+  audit = decode_checked<Audit>(io.read("audit.snapshot"))
+  run = random_id(1 << 50)
+  var ann = Account { balance: audit.states["ann"], node: Node.restore(audit, "ann", run) }
+  var bob = Account { balance: audit.states["bob"], node: Node.restore(audit, "bob", run) }
+
+  // Bob's restored node has already queued the 30, so he mustn't send it again.
+  carry(edit bob, edit ann)
+  Console.print("restored: ann {ann.balance}, bob {bob.balance}")
+}
+
+fn main() {
+  work_and_save()
+  resume()
+}
 ```
-That prints `ann 100, bob 70` and `30 on bob -> ann`. demo/main.stet is a bank that runs overlapping audits, crashes and is restored. Run it with `stet run demo/main.stet`.
+Then let the program use that file, and run it:
+```sh
+stet needs --fix
+stet run
+```
+It prints:
+```text
+snapshot: ann 100, bob 70
+in flight: 30 on bob -> ann
+restored: ann 130, bob 70
+```
+For a larger example, demo/main.stet is a bank that runs overlapping audits, crashes and is restored. Run it from this folder with `stet run demo/main.stet`.
 
 ## Your part
 - **Keep the state in step with the node.** The state that you supply has to reflect every message that you've given to `send` and not taken back, every one that you've got from `receive`, and no others. If you queue received messages to handle later, that queue is part of the state.
