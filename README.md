@@ -141,11 +141,10 @@ A checked save is the snapshot's plain bytes, behind 16 that give the save's siz
 
 Packets, pieces and snapshots can be written as JSON or bytes if your state and message types can. They carry those types' versions, so a later build upgrades what an earlier one wrote (`stet doc HOW.migrate`). If you save one inside a type of your own, that type needs `is_saved = true`.
 
-A packet that was written before packets said how their sender began counts as a new node's, so a restored node refuses it. A build from before then can't read today's packets as bytes, and doesn't check them as JSON, so upgrade all of a system's processes together.
+### Older builds
+What earlier builds of this package wrote still reads, though it may lack a revision, or not say how its node began. A snapshot or packet from before there were revisions has none. A packet or piece that doesn't say how its node began counts as a new node's, even if that node was restored. So a restored node refuses such a packet, and a mixed restore doesn't show among such pieces.
 
-The same goes for pieces. One that was written before pieces said how their node began counts as a new node's, even if its node was restored, so a mixed restore doesn't show among such pieces. A collector from before then can't read today's pieces as bytes, and doesn't check them as JSON.
-
-Snapshots and packets that were written before there were revisions still read, and have none. A build from before then can't read today's snapshots or packets as bytes, and ignores their revisions as JSON.
+It doesn't work the other way, so **upgrade all of a system's processes and its collector together.** A build from before one of those additions can't read the packets, pieces or snapshots that now have it as bytes. As JSON, it reads them but ignores what was added, so it can miss a mixed restore, with no error.
 
 ## Taking a message back
 ```stet
