@@ -99,7 +99,7 @@ The package can't tell if you repeat an earlier run's number. Messages can then 
 ## Calls
 | Call | What it does |
 |-|-|
-| `Topology.new(processes, channels)`, `Topology.mesh(processes)` | Describes the system. Channels are one-way, and a `label` tells parallel ones apart. |
+| `Topology.new(processes, channels)`, `Topology.mesh(processes)` | Describes the system. Channels are one-way, and a `label` tells parallel ones apart. A mesh has a channel from each process to every other. |
 | `topology.unreached_from(starters)` | Lists the processes that markers from these ones can't reach. |
 | `Node<State, Message>.new(topology, name, run)` | Wraps one process's channels. Like `Node.restore`, it looks through the whole topology. |
 | `node.send(channel, message)` | Queues a message. |
@@ -120,6 +120,8 @@ The package can't tell if you repeat an earlier run's number. Messages can then 
 | `snapshot.revision` | Gives a reshaped snapshot's revision. A collected one has none. |
 | `Node.restore(snapshot, name, run)` | Makes a node with those messages already queued on its outgoing channels. |
 
+If a snapshot's pieces disagree about a channel, the last `add` drops the snapshot, and fails with a `Mismatch` that names the channel. They disagree if a process reports a channel that the collector's topology lacks, if one of a channel's ends doesn't report it, or if its counts don't add up. A snapshot is *closed* once it has been given out, given up at the collector or dropped in that way.
+
 ## Saving a snapshot
 ```stet
 import io
@@ -137,7 +139,7 @@ A checked save is the snapshot's plain bytes, behind 16 that give the save's siz
 | `:wrong_type` | The save is sound, but doesn't fit your state or message type. It doesn't name its types, so any that fit will read it. |
 
 ### Plain JSON and bytes
-**The plain forms can miss damage.** With one bit flipped, what `json.encode` or `bytes.encode` wrote may read back with another state or message, and no error. The checked reader refuses both, so read an old save in the plain way, and save it again in the checked way.
+**The plain forms can miss damage.** Each time that a snapshot is read, it's checked to have every process and channel of its topology, with counts that add up. But with one bit flipped, what `json.encode` or `bytes.encode` wrote may read back with another state or message, and no error. The checked reader refuses both, so read an old save in the plain way, and save it again in the checked way.
 
 Packets, pieces and snapshots can be written as JSON or bytes if your state and message types can. They carry those types' versions, so a later build upgrades what an earlier one wrote (`stet doc HOW.migrate`). If you save one inside a type of your own, that type needs `is_saved = true`.
 
@@ -212,61 +214,26 @@ The node lets go of the copies that only those snapshots needed, and makes no mo
 The call is quick however large the number, but **the next `start_snapshot` may cost as much as starting every number that it skips.** It sends each one's markers, and nodes that weren't told record each one. So give up through a number that has been used, and not through a billion to mean "all".
 
 ## What's proved
-A snapshot's *cut* is the point at which each process recorded its state for it. A message that's taken back counts as never sent.
+These hold for any topology, however snapshots overlap or are given up. A message that's taken back counts as never sent.
+- **Snapshots are consistent,** even if the network loses, repeats or reorders packets and pieces, or mixes in those of other runs. None shows a message received without showing it sent. Each message in flight at the cut appears once, in channel order, and the counts are those of the channel's two ends. The nodes' pieces are never a `Mismatch`.
+- **A snapshot is given out only when every process and channel has reported.** Until then, `progress` lists just those that haven't. If `incomplete` lists nothing, every snapshot up to the newest with an accepted piece is closed.
+- **Messages arrive once each and in order,** starting with those that a restore put back, and no snapshot holds one up. One that was taken back never arrives. All the others do, if the transport keeps their order and loses nothing.
+- **Nodes that didn't begin alike don't mix.** No packet passes between them, and no snapshot has pieces of both.
+- **A reshaping that succeeds loses and doubles nothing.** Each old state goes to its heir alone, and each message in flight goes to just one place. Those from one channel that go to the same place keep their order.
+- **A checked save reads back as it was saved.** With any one byte changed, cut short, or with bytes added at its end, it's refused as damaged.
 
-**Of a whole system** (src/theorems/consistency.stet), whose nodes are all new or all restored from one snapshot. It may have any topology, and snapshots may overlap. Messages may be taken back, and snapshots given up, at any time. The network may lose, repeat or reorder packets and pieces, and mix in those of other runs.
-- No snapshot shows a message received without showing it sent.
-- Every message that was sent but not yet received at the cut appears exactly once, in channel order.
-- A snapshot's `sent` and `received` counts are those that the channel's two ends had at the cut.
-- The nodes' pieces are never a `Mismatch`.
-- A channel's messages are delivered in the order that they were sent, with none skipped or repeated. After a restore, those that were in flight come first.
-- A message that `take_back` returned is never delivered.
+The theorems about several calls are in src/theorems/. For the detail of one call, read the claims at the top of its function, or run `stet prove --list-claims`.
 
-That a snapshot does complete is only tested. The proof also has each node's packets and pieces taken together, so taking one kind while the other waits in the node is only tested.
-
-**Of a channel whose transport keeps order and loses nothing** (src/theorems/delivery.stet). No send or packet is refused, and just the messages that weren't taken back arrive, once each and in order, including all those that a restore put back. That holds for two ends that are both new or both restored from one snapshot, whatever snapshots are under way or given up, and however late the nodes are emptied.
-
-**Of two nodes that didn't begin alike** (src/theorems/mixed_restore.stet). Neither accepts any message or marker of the other's, and no collector accepts pieces of one snapshot from both, whatever else they do. That includes nodes restored from different revisions of a snapshot, or from a revision and its original.
-
-**Of a checked save** (src/theorems/damaged_save.stet). If its bytes are intact, it reads back as it was saved. With any one bit or byte changed, cut short, or with bytes added at its end, it's refused as damaged. That saving succeeds is only tested, and so are other kinds of damage, upgrades and `:wrong_type`.
-
-**Of a reshaping that succeeds** (src/reshape.stet), whatever the router answers:
-- Each message in flight is on exactly one new channel or handed to exactly one process, and there are no others.
-- Messages from one old channel that go to the same place keep their order.
-- Each old state goes to its heir, and to no other process. Each new state is the state maker's answer to just what that process inherited and was handed.
-- The result has the same run and number, the new revision, and just the new topology's processes and channels, in order. Each channel counts 0 received, and as many sent as it has in flight.
-
-That a message's place is the one that the router chose, or the usual one, is only tested, and so is that a valid reshaping isn't refused.
-
-**Of each call:**
-- No snapshot holds up a message. A send on the node's own channel always succeeds, and a channel's next message comes straight out of `receive` if its two ends began alike.
-- A packet or a piece that's queued stays queued, in its place, until you take it or take its message back.
-- `take_back` either returns the channel's newest waiting message and removes its packet, or changes nothing. It adds no packet, and the others keep their order. Markers behind it on its channel stop counting it. It refuses the same channels as `send`. That you do get the message, unless it's [too late](#taking-a-message-back), is only tested.
-- When a node starts a snapshot or gets its first marker, it queues the process's piece, and a marker on each outgoing channel. Every marker that arrives queues its channel's piece.
-- A node that has given a snapshot up still passes its first marker on, but queues no piece of it. It accepts that snapshot's markers even if `local_state` would fail.
-- `start_snapshot` takes the number after the last that the node has recorded or given up. It first queues any markers of the skipped numbers that haven't gone out, in order.
-- A node's `abandon_through` queues nothing, and changes nothing if the number is 0 or already given up.
-- On each channel, a node keeps just the messages since the oldest cut of a snapshot that it hasn't given up and whose marker hasn't arrived. `copies_held` counts those.
-- A packet or a piece from another run is refused. Nothing changes when one is refused, or when `local_state` fails.
-- The collector gives out a snapshot only when every process and channel has reported for it, and it holds just the states, counts and messages that they reported. Until then, `progress` lists exactly those that haven't.
-- `incomplete` lists, oldest first and once each, just the snapshots that have some of their pieces, and the oldest that isn't closed if a piece of a later one has been accepted. If it lists nothing, every snapshot up to the newest with an accepted piece is closed.
-- The last piece gives out the snapshot unless the pieces disagree about a channel, and then `add` drops the snapshot and fails with a `Mismatch` that names the channel. They disagree if a process reports a channel that the collector's topology lacks, if one of a channel's ends doesn't report it, or if its counts don't add up.
-- A collector's `abandon_through` closes just that snapshot and the older ones, which are then never given out. `progress(0)` is closed.
-- `to_reinject` lists exactly each channel's messages in flight, in order. A restored node has exactly those of its outgoing channels queued, and later sends go behind them.
-- `Topology.new` accepts every valid topology, which then has just the processes and channels that it was given. `Topology.mesh` accepts any one or more distinct names, and makes a channel from each to every other.
-
-**Where the proofs stop:**
-- The proofs about a whole system and about a channel assume that you do [your part](#your-part), and that the nodes and the collector have one topology.
-- Those two, and the one about nodes that didn't begin alike, assume that nothing alters or forges a packet or a piece of the current run. Writing and reading them is only tested.
+### Where the proofs stop
+- The proofs about consistency and delivery assume that you do [your part](#your-part), and that the nodes and the collector have one topology. The one about consistency also has each node's packets and pieces taken together.
+- They assume that nothing alters or forges a packet or a piece of the current run, and so does the proof that nodes don't mix.
 - The package is generic, and the proofs are checked for Int messages, with states that are an Int or a pair of counts.
-- If a reshaping's state maker edits anything or uses a port, it's still proved that the states and messages are shared out as above. That the new snapshot is made from those shares is then only tested.
+- If a reshaping's state maker edits anything or uses a port, the proof covers how the states and messages are shared out, but not that the new snapshot is made from those shares.
 - The proofs are about calls that return, so they don't rule out a panic, as when memory runs out or a count passes 2^56.
 
-## What's only tested, or checked as it runs
-- Tested on random systems of one to seven processes, against each process's full history, with nodes that are emptied at once or late: that markers spread until a snapshot completes, that it does so unless a node gave it up before making its pieces, that it has the states that were supplied for it, that it lists things in the topology's order, and `unreached_from`.
-- Tested on the same systems: that `take_back` gives the message unless it has left, was put back by a restore, or is in a state that was supplied for a snapshot which the node hasn't given up unfinished.
-- Tested on 3,000 random reshapings, against a slow version: where each message goes, the order of a new channel's messages, what the router and the state maker are asked and in what order, and which refusal is given, if any.
-- Tested on random values: that JSON, bytes and checked saves read back as they were written, or upgraded if a type has a new version, and that a checked save with several bytes changed is refused.
-- Tested by examples: which reason a refusal gives and which process it names, that `local_state` is only called when a snapshot needs it, and that packets, pieces and snapshots from before packets or pieces said how their node began, or from before revisions, still read.
-- Checked whenever a snapshot is read from JSON or bytes: it has every process and channel of its topology, and each channel's counts add up.
-- test/large.stet runs a million messages in flight, 100,000 overlapping snapshots, a backlog of 100,000 that are closed one at a time, a million snapshots after a lost one, a node that gives up 100,000 snapshots and a million copies one snapshot at a time, a start that skips 100,000 numbers, 300 fully connected processes, a reshaping of those and a million messages to 150, a reshaping of one process to 200,000 and back, a million messages that are taken back one at a time, from one channel and from 1,000, and a checked save of a million messages. Each takes about a second or less.
+## What's only tested
+- **Snapshots do complete,** unless a node gives one up before making its pieces, and they have the states that were supplied, in the topology's order. That's tested on random systems of one to seven processes, in which packets may be taken while pieces wait, or the reverse. So are `unreached_from`, and that `take_back` gives you the message unless it's too late.
+- **A valid reshaping succeeds, and puts each message where the router chose.** 3,000 random reshapings are compared with a slow version, which also checks the order of the messages, what the router and the state maker are asked, and each refusal.
+- **Writing succeeds, and plain JSON and bytes read back,** upgraded if a type has a new version. That's tested on random values, as are a checked save's upgrades and its refusal when several bytes have changed.
+- **Refusals give the right reason and name,** including `:wrong_type`. That's tested by examples, which also show that older formats still read, and that `local_state` is only called when a snapshot needs it.
+- **Large systems are quick.** test/large.stet has cases with a million messages, 100,000 overlapping snapshots, 300 fully connected processes, and a reshaping to 200,000 processes. Each takes about a second or less.
