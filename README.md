@@ -101,13 +101,13 @@ The package can't tell if you repeat an earlier run's number. Messages can then 
 |-|-|
 | `Topology.new(processes, channels)`, `Topology.mesh(processes)` | Describes the system. Channels are one-way, and a `label` tells parallel ones apart. A mesh has a channel from each process to every other. |
 | `topology.unreached_from(starters)` | Lists the processes that markers from these ones can't reach. |
-| `Node<State, Message>.new(topology, name, run)` | Wraps one process's channels. Like `Node.restore`, it looks through the whole topology. |
+| `Node<State, Message>.new(topology, name, run)` | Wraps one process's channels. Like `Node.restore`, it looks through the whole topology, so making all of a large system's nodes in one program takes time that grows with the square of its size. |
 | `node.send(channel, message)` | Queues a message. |
 | `node.take_back(channel)` | [Removes the channel's newest waiting message](#taking-a-message-back) and returns it, or none if there's none to take back. Like `send`, it fails with `:unknown_channel` if the node can't send on the channel. |
 | `node.receive(packet, local_state)` | Returns the message, or none for a marker. It fails, and changes nothing, if the packet is early, repeated, from another run or from a node that didn't begin alike. |
 | `node.start_snapshot(state)` | Starts the first snapshot that the node has neither recorded nor given up, and returns its number. Processes that start the same number at once share one snapshot. |
 | `node.abandon_through(number)` | [Gives up](#giving-snapshots-up) that snapshot and the older ones, whether or not the node has recorded them. With 0, or a number that's already given up, it does nothing. |
-| `node.copies_held()` | Counts the messages that the node is keeping for its recordings. Each counts once, however many snapshots need it. Those in queued packets and pieces don't count. |
+| `node.copies_held()` | Counts the messages that the node is keeping for its recordings. Each counts once, however many snapshots need it. Those in queued packets and pieces don't count, and each snapshot's piece has its own copies. |
 | `node.take_packets()`, `node.take_pieces()` | Return what's waiting to be carried. |
 | `collector.add(piece)` | Returns the snapshot if that was its last piece. It fails, and changes nothing, if the piece is from another run, for a closed snapshot, outside the topology, repeated or from a node that didn't begin alike. |
 | `collector.progress(number)` | Says which processes and channels haven't reported. `progress(0)` is closed. |
@@ -141,7 +141,7 @@ A checked save is the snapshot's plain bytes, behind 16 that give the save's siz
 ### Plain JSON and bytes
 **The plain forms can miss damage.** Each time that a snapshot is read, it's checked to have every process and channel of its topology, with counts that add up. But with one bit flipped, what `json.encode` or `bytes.encode` wrote may read back with another state or message, and no error. The checked reader refuses both, so read an old save in the plain way, and save it again in the checked way.
 
-Packets, pieces and snapshots can be written as JSON or bytes if your state and message types can. They carry those types' versions, so a later build upgrades what an earlier one wrote (`stet doc HOW.migrate`). If you save one inside a type of your own, that type needs `is_saved = true`.
+Packets, pieces and snapshots can be written as JSON or bytes if your state and message types can. They carry those types' versions, so a later build upgrades what an earlier one wrote (`stet doc HOW.migrate`). If you save one inside a type of your own, that type needs `is_saved = true`, or a later build may misread its states and messages, with no error.
 
 ### Older builds
 What earlier builds of this package wrote still reads, though it may lack a revision, or not say how its node began. A snapshot or packet from before there were revisions has none. A packet or piece that doesn't say how its node began counts as a new node's, even if that node was restored. So a restored node refuses such a packet, and a mixed restore doesn't show among such pieces.
