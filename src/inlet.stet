@@ -59,8 +59,9 @@ pub fn Inlet.keep_newest(edit self, count: Size) {
   claim @cuts.size == min(old @cuts.size, count) and @is_tail_of(old self)
 
   while @cuts.size > count {
+    // What's left is the newest of the cuts, and at least as many as are to be kept.
     invariant min(old @cuts.size, count) <= @cuts.size <= old @cuts.size
-    invariant @cuts.items() == (old @cuts.items())[old @cuts.size - @cuts.size..]
+      and @cuts.items() == (old @cuts.items())[old @cuts.size - @cuts.size..]
     decreases @cuts.size
 
     @cuts.pop_front()

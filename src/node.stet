@@ -268,8 +268,6 @@ pub fn Node.take_back(edit self, channel: Channel) -> Message? fails ChannelErro
   proof if newest_message(before.packets(), channel) is some(at) {
     prove every other, total in before.sent {
       is_numbered_up_to(@packets(), other, if other == channel { total - 1 } else { total })
-    } by {
-      no_gap_is_left(@packets(), before.packets(), at, other, total)
     }
 
     no_gap_is_left(@packets(), before.packets(), at, channel, before.sent[channel])
@@ -397,8 +395,9 @@ pub fn Node.start_snapshot(edit self, take state: State) -> ignorable SnapshotNu
   claim @is_reported_by(@pieces[old @pieces.size])
 
   while @marked < @abandoned {
-    invariant identical(self, Node { ..old self, marked: @marked, outbox: @outbox })
+    // Each channel has been sent the markers of the numbers that were skipped so far, in order.
     invariant @has_queued_markers_since(old self)
+    invariant identical(self, Node { ..old self, marked: @marked, outbox: @outbox })
     invariant @marked > old @marked or identical(@packets(), old @packets())
     decreases @abandoned - @marked
 
@@ -407,7 +406,6 @@ pub fn Node.start_snapshot(edit self, take state: State) -> ignorable SnapshotNu
     proof one_more_round(old self, before, self)
   }
 
-  spec skipped = self
   @make_cut()
 
   var received = Map<Channel, Size>()
@@ -428,7 +426,6 @@ pub fn Node.start_snapshot(edit self, take state: State) -> ignorable SnapshotNu
     report: :process(report),
   })
 
-  proof one_more_round(old self, skipped, self)
   @recorded
 }
 

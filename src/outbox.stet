@@ -74,9 +74,7 @@ pub fn Outbox.take_back(edit self, channel: Channel, earliest: Position) -> Mess
   }
 
   @index_recent()
-  found = @find_newest(channel)
-  proof if found is none { no_message(@slots, channel) }
-  at = try found
+  at = try @find_newest(channel)
   spec indexed = @slots
   proof newest_slot(@slots, channel, at)
   if @slots[at] is some(packet) and not packet.position.has_reached(earliest) { return none }
@@ -175,11 +173,6 @@ spec fn are_moved_up<Message>(
 }
 
 // These carry facts about the slots over to the packets in them.
-
-proof fn no_message<Message>(slots: [Packet<Message>?], channel: Channel) {
-  require every slot in slots { not has_message(slot, channel) }
-  claim every packet in filled(slots) { not packet.is_message_on(channel) }
-}
 
 proof fn newest_slot<Message>(slots: [Packet<Message>?], channel: Channel, at: Int) {
   require 0 <= at < slots.size and has_message(slots[at], channel)
